@@ -1,0 +1,60 @@
+// What a beacon sends, as the operator describes it in a channel file.
+import json { Json }
+import ./units { Resolution, Value }
+
+// Two cycles have to fit in half of the counter's range, or a late frame could be a new one.
+pub const max_slots = 16_384
+
+type Name = Text where not it.is_blank(), "can't be blank"
+pub type PeriodMs = Int where 1 <= it <= 86_400_000
+
+// A channel's value is (raw × scale + offset) × resolution, in its unit.
+pub data Channel { name: Name, unit: Text = "", scale: i32, offset: Int, resolution: Resolution }
+
+// The channels of each slot, in the order that a frame carries their readings.
+type Cycle = List<List<Channel>> where 1 <= it.size <= max_slots, "must have 1 to 16,384 slots"
+
+pub data Beacon { frame_period_ms: PeriodMs, cycle: Cycle }
+
+Beacon is Json
+
+// Where a channel's reading is: the slot, and the position among that slot's readings.
+pub data ChannelId { slot: Size, position: Size }
+
+pub type Problem = no_channels | repeated_name(Text)
+
+pub Problem is Shown {
+  fn text(self) -> LogLine {
+    match self {
+      :no_channels => "it has no channels"
+      :repeated_name(name) => "two channels are named {name}"
+    }
+  }
+}
+
+pub fn Beacon.parse(channel_file: [u8]) -> Beacon {
+  beacon = json.decode_strict<Beacon>(channel_file)
+  var names = Set<Text>()
+  for slot in beacon.cycle {
+    for channel in slot {
+      if not names.add(channel.name) { fail Problem.repeated_name(channel.name) }
+    }
+  }
+
+  if names.is_empty() { fail Problem.no_channels }
+  beacon
+}
+
+// Lists every channel, in the order of the file.
+pub fn Beacon.channel_ids(self) -> List<ChannelId> {
+  var ids = List<ChannelId>()
+  for slot, channels in @cycle {
+    for position in 0..channels.size { ids.push(ChannelId { slot, position }) }
+  }
+
+  ids
+}
+
+pub fn Beacon.channel(self, id: ChannelId) -> read Channel { @cycle[id.slot][id.position] }
+
+pub fn Channel.value(self, raw: Int) -> Value { units.convert(raw, @scale, @offset, @resolution) }
