@@ -7,6 +7,7 @@ import screen_io { ScreenIo }
 import terminal
 import extra/term_ui as ui
 import ./beacon { Beacon }
+import ./picker { Picker }
 import ./view
 
 // Shows live telemetry from a satellite's beacon.
@@ -22,7 +23,10 @@ const time_to_stop = 5s
 // Takes over the terminal, runs the view until it ends, and then puts the terminal back.
 fn run_on_screen(beacon: Beacon) -> ui.Ending {
   (ending, received) = terminal.full_screen(time_to_stop, screen => with ScreenIo = screen.io() {
-    ui.run_without_undo((edit provider) => with ui.View = edit provider { view.show(beacon) })
+    var picker = Picker.new(beacon)
+    ui.run(edit picker, (edit draft, edit provider) => with ui.View = edit provider {
+      view.show(edit draft, beacon)
+    })
   })
 
   // If a signal stopped the program, it exits by that signal once main has returned.

@@ -1,0 +1,40 @@
+// The operator's search for a channel, and the watch list that it adds to.
+import extra/fuzzy
+import ./beacon { Beacon, ChannelId }
+
+pub type Picker {
+  pub readonly query: Text = "",
+  // The channels that match the query, best first.
+  pub readonly matches: List<ChannelId>,
+  pub readonly watched: List<ChannelId> = [],
+  // The highlighted rows of those two lists.
+  pub selected_match: Size = 0,
+  pub selected_watched: Size = 0,
+}
+
+pub fn Picker.new(beacon: Beacon) -> Picker { Picker { matches: beacon.channel_ids() } }
+
+pub fn Picker.search(edit self, beacon: Beacon, query: Str) {
+  ids = beacon.channel_ids()
+  names: List<Text> = ids.map(id => beacon.channel(id).name)
+  @query = query
+  @matches = fuzzy.query(query).best_match_indexes(names, names.size).map(index => ids[index])
+  @selected_match = 0
+}
+
+// Adds the highlighted match to the watch list, unless it's there already, and clears the query for
+// the next name. With nothing typed, the highlight moves on to the next channel instead.
+pub fn Picker.watch_selected(edit self, beacon: Beacon) {
+  id = @matches.get(@selected_match) else return
+  @watched.push_unique(id)
+  @selected_watched = @watched.find(id) else panic("the channel was just added")
+  if @query.is_empty() {
+    @selected_match = min(@selected_match + 1, @matches.size - 1)
+  } else {
+    @search(beacon, "")
+  }
+}
+
+pub fn Picker.unwatch_selected(edit self) {
+  if @selected_watched < @watched.size { _ = @watched.remove(@selected_watched) }
+}
