@@ -1,5 +1,6 @@
 // A small beacon that the tests share. It has three slots, so its cycle doesn't divide the
 // counter's range.
+import crc
 import ./beacon { Beacon }
 
 pub const channel_file = """
@@ -13,4 +14,12 @@ pub const channel_file = """
 
 pub fn small_beacon() -> Beacon {
   Beacon.parse(channel_file) catch _ { panic("the sample is valid") }
+}
+
+pub fn with_checksum(body: Str) -> Text { "{body}*{Int(crc.crc32(0, body)).hex(8)}" }
+
+pub fn frame_line(counter: u16, slot: Size, readings: [Int]) -> Text {
+  var body = "{counter},{slot}"
+  for raw in readings { body.add(",{raw}") }
+  with_checksum(body)
 }
