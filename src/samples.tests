@@ -23,3 +23,6 @@ pub fn frame_line(counter: u16, slot: Size, readings: [Int]) -> Text {
   for raw in readings { body.add(",{raw}") }
   with_checksum(body)
 }
+
+// The time that's this long after the test's start.
+pub fn at(elapsed: Duration) -> MonotonicTime { MonotonicTime.distant_past() + elapsed }

@@ -1,0 +1,83 @@
+// The newest readings from each slot of the cycle, and whether they're overdue.
+//
+// Frames are given *numbers*, which are their counters without the wrap: the frame after 65535 is
+// number 65536. The cycle turns evenly through the wrap, so a slot comes round again after as many
+// numbers as there are slots.
+import ./beacon { Beacon, PeriodMs, max_slots }
+import ./frames { Frame }
+
+const counter_range = 65_536
+
+pub data Arrival { number: Int, time: MonotonicTime }
+
+// What the newest good frame for a slot carried.
+pub data Sample {
+  arrival: Arrival,
+  readings: List<Int>,
+  // Set once a later frame finds this sample overdue. After a long silence the counter may have
+  // wrapped or restarted, and so make an old sample look recent.
+  was_overdue: Bool = false,
+}
+
+// One for each slot, which is none until that slot has been heard.
+type Samples = List<Sample?> where 1 <= it.size <= max_slots
+
+pub type Telemetry {
+  period_ms: PeriodMs,
+  pub readonly samples: Samples,
+  // The good frame with the highest number.
+  pub readonly latest: Arrival? = none,
+}
+
+pub fn Telemetry.new(beacon: Beacon) -> Telemetry {
+  Telemetry { period_ms: beacon.frame_period_ms, samples: List.filled(beacon.cycle.size, none) }
+}
+
+// Takes in a good frame. One that's a repeat, or older than its slot's sample, changes nothing.
+pub fn Telemetry.receive(edit self, frame: Frame, now: MonotonicTime) {
+  require frame.slot < @samples.size
+
+  arrival = Arrival { number: @number_for(frame.counter, now), time: now }
+  if @samples[frame.slot] is some(held) and held.arrival.number >= arrival.number { return }
+
+  for slot in 0..@samples.size {
+    is_overdue = @is_overdue(slot, now)
+    if edit @samples[slot] is some(sample) { sample.was_overdue = is_overdue }
+  }
+
+  @samples[frame.slot] = Sample { arrival, readings: frame.readings }
+  if @latest is some(latest) and latest.number >= arrival.number { return }
+  @latest = arrival
+}
+
+// A slot that has never been heard has no value to be overdue.
+pub fn Telemetry.is_overdue(self, slot: Size, now: MonotonicTime) -> Bool {
+  require slot < @samples.size
+
+  sample = @samples[slot] else return false
+  latest = @latest else panic("a sample came from a frame")
+  last_passed = latest.number + frames_missed(now - latest.time, @period_ms)
+  sample.was_overdue or has_missed_twice(sample.arrival.number, last_passed, @samples.size)
+}
+
+// Works out a frame's number from its counter. A counter that's less than two cycles behind is a
+// late or repeated frame, unless the beacon has been silent for two cycles. Any other is ahead.
+fn Telemetry.number_for(self, counter: u16, now: MonotonicTime) -> Int {
+  latest = @latest else return counter
+  two_cycles = 2 * @samples.size
+  behind = (latest.number - counter).floor_mod(counter_range)
+  is_late = behind < two_cycles and frames_missed(now - latest.time, @period_ms) < two_cycles
+  if is_late { latest.number - behind } else { latest.number - behind + counter_range }
+}
+
+// Returns whether the slot of frame `heard` has come round twice more by frame `last_passed`.
+fn has_missed_twice(heard: Int, last_passed: Int, slot_count: Size) -> Bool {
+  last_passed - heard >= 2 * slot_count
+}
+
+// Counts the frames that should have come during a silence. Each gets half a period's grace, so
+// that jitter in the demodulator isn't taken for a miss.
+fn frames_missed(silence: Duration, period_ms: PeriodMs) -> Int {
+  period = period_ms * 1000
+  max(silence.micros() - period / 2, 0) / period
+}
