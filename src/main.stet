@@ -8,6 +8,7 @@ import terminal
 import extra/term_ui as ui
 import ./beacon { Beacon }
 import ./picker { Picker }
+import ./station { Station }
 import ./view
 
 // Shows live telemetry from a satellite's beacon.
@@ -23,9 +24,10 @@ const time_to_stop = 5s
 // Takes over the terminal, runs the view until it ends, and then puts the terminal back.
 fn run_on_screen(beacon: Beacon) -> ui.Ending {
   (ending, received) = terminal.full_screen(time_to_stop, screen => with ScreenIo = screen.io() {
+    station = Station.new(beacon)
     var picker = Picker.new(beacon)
     ui.run(edit picker, (edit draft, edit provider) => with ui.View = edit provider {
-      view.show(edit draft, beacon)
+      view.show(edit draft, station, Clock.monotonic())
     })
   })
 

@@ -10,6 +10,8 @@ const counter_range = 65_536
 
 pub data Arrival { number: Int, time: MonotonicTime }
 
+pub fn Arrival.counter(self) -> u16 { u16.wrap(@number) }
+
 // What the newest good frame for a slot carried.
 pub data Sample {
   arrival: Arrival,

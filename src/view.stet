@@ -2,20 +2,87 @@
 import extra/fuzzy
 import extra/term_ui as ui
 import extra/tui { Run, Style }
-import ./beacon { Beacon }
+import ./beacon { Beacon, Channel }
 import ./picker { Picker }
+import ./station { Reading, Station }
 
 const matched_letter = Style { color: :yellow, bold: true }
 const hint = Style { dim: true }
+const warning = Style { color: :red, bold: true }
+const grey = Style { color: :numbered(244) }
 
-pub fn show(edit picker: Picker, beacon: Beacon) {
-  ui.row(height: :fill, () => {
-    ui.panel("Channels", width: :percent(30), () => channel_search(edit picker, beacon))
-    ui.panel("Watching", width: :fill, () => watch_list(edit picker, beacon))
+// New frames, ages and greying all appear within this time.
+const redraw_interval = 100ms
+
+// On a narrower screen, the panels are stacked.
+const min_side_by_side_columns = 80
+
+table Column | title: Str | align: ui.Align {
+  channel    | "Channel"  | :left
+  value      | "Value"    | :right
+  unit       | ""         | :left
+  age        | "Age"      | :right
+  state      | ""         | :left
+}
+
+pub fn show(edit picker: Picker, station: Station, now: MonotonicTime) {
+  _ = ui.every("redraw", redraw_interval)
+  reception_line(station, now)
+  ui.with_size((columns, _) => {
+    if columns >= min_side_by_side_columns {
+      ui.row(height: :fill, () => panels(edit picker, station, now, :percent(30), :fill))
+    } else {
+      panels(edit picker, station, now, :fill, :percent(40))
+    }
   })
 
-  if ui.is_pressed(:char('q'), mods: :ctrl, help: "quit") { ui.quit() }
-  ui.key_help()
+  help_line(picker)
+  if ui.is_pressed(:char('q'), mods: :ctrl) { ui.quit() }
+}
+
+fn panels(
+  edit picker: Picker,
+  station: Station,
+  now: MonotonicTime,
+  search_width: ui.Length,
+  search_height: ui.Length,
+) {
+  ui.panel(
+    "Channels",
+    search_width,
+    search_height,
+    () => channel_search(edit picker, station.beacon),
+  )
+  ui.panel("Watching", :fill, :fill, () => watch_list(edit picker, station, now))
+}
+
+fn help_line(picker: Picker) {
+  keys = if ui.has_focus("watched") {
+    "Delete remove  Tab search"
+  } else if picker.watched.is_empty() {
+    "Enter watch  Esc clear"
+  } else {
+    "Enter watch  Esc clear  Tab watch list"
+  }
+
+  ui.label("↑↓ choose  {keys}  Ctrl-Q quit", style: hint)
+}
+
+fn reception_line(station: Station, now: MonotonicTime) {
+  counts = station.counts
+  ui.row(gap: 2, () => {
+    if station.telemetry.latest is some(latest) {
+      ui.label("Frame {latest.counter()}, {age_text(now - latest.time)} ago", width: :fill)
+    } else {
+      ui.label("Waiting for a frame", width: :fill)
+    }
+
+    ui.label("{counts.good} good")
+    ui.label("{counts.bad_checksum} bad")
+    if counts.misfit > 0 {
+      ui.label("{counts.misfit} don't fit the channel file", style: warning)
+    }
+  })
 }
 
 fn channel_search(edit picker: Picker, beacon: Beacon) {
@@ -23,13 +90,7 @@ fn channel_search(edit picker: Picker, beacon: Beacon) {
   is_submitted = ui.text_input("search", edit typed, placeholder: "Type part of a name")
   if typed != picker.query { picker.search(beacon, typed) }
   if is_submitted { picker.watch_selected(beacon) }
-
-  // The input takes Enter first, so this only lists the key in the help.
-  _ = ui.is_pressed(:enter, help: "watch")
-  if ui.is_pressed(:escape, help: "clear") { picker.search(beacon, "") }
-  if not picker.watched.is_empty() and ui.is_pressed(:tab, help: "watch list") {
-    ui.focus("watched")
-  }
+  if ui.is_pressed(:escape) { picker.search(beacon, "") }
 
   ui.separator()
   if picker.matches.is_empty() { return ui.text("No channel matches.", style: hint) }
@@ -59,29 +120,82 @@ fn highlighted(name: Str, query: Str) -> List<Run> {
   runs
 }
 
-fn watch_list(edit picker: Picker, beacon: Beacon) {
+fn watch_list(edit picker: Picker, station: Station, now: MonotonicTime) {
   if picker.watched.is_empty() {
     return ui.text("Type part of a channel's name, and press Enter to watch it.", style: hint)
   }
 
-  picker.selected_watched = ui.list(
+  picker.selected_watched = ui.table_list(
     "watched",
+    Column.all.map(column => ui.TableColumn {
+      title: column.title,
+      width: column_width(column, picker, station, now),
+      align: column.align,
+    }),
     picker.watched.size,
     picker.selected_watched,
-    row => ui.label(beacon.channel(picker.watched[row]).name),
+    (row, column) => {
+      id = picker.watched[row]
+      watch_cell(Column.all[column], station.beacon.channel(id), station.reading(id, now))
+    },
   )
 
-  if ui.is_pressed(:delete, help: "remove") or ui.is_pressed(:backspace) {
-    picker.unwatch_selected()
-  }
+  if ui.is_pressed(:delete) or ui.is_pressed(:backspace) { picker.unwatch_selected() }
 
-  if ui.is_pressed(:tab, help: "search") or ui.is_pressed(:escape) { ui.focus("search") }
+  if ui.is_pressed(:escape) { ui.focus("search") }
 
   // Typing always picks a channel, wherever the focus was.
   ui.on_event(event => {
     :key(:char(letter), :plain) = event else return false
-    picker.search(beacon, "{letter}")
+    picker.search(station.beacon, "{letter}")
     ui.focus("search")
     true
   })
+}
+
+// The name gives way when there's little room, so that each value keeps all of its digits.
+fn column_width(column: Column, picker: Picker, station: Station, now: MonotonicTime) -> ui.Length {
+  match column {
+    :channel => :fill
+    :value => {
+      var widest = column.title.size
+      for id in picker.watched {
+        if station.reading(id, now) is some(reading) {
+          widest = max(widest, reading.value.text().size)
+        }
+      }
+
+      :fixed(widest)
+    }
+    :unit => :fit
+    :age => :fixed("59m59s".size)
+    :state => :fixed("overdue".size)
+  }
+}
+
+// An overdue row also says so in words, for a terminal with no colors.
+fn watch_cell(column: Column, channel: Channel, reading: Reading?) {
+  is_overdue = reading?.is_overdue == true
+  text: Text = match column {
+    :channel => channel.name
+    :value => if reading is some(heard) { heard.value.text() } else { "-" }
+    :unit => channel.unit
+    :age => if reading is some(heard) { age_text(heard.age) } else { "" }
+    :state => if reading is none { "waiting" } else if is_overdue { "overdue" } else { "" }
+  }
+
+  ui.label(text, style: if is_overdue { grey } else { Style {} }, align: column.align)
+}
+
+fn age_text(age: Duration) -> Text {
+  seconds = age.seconds()
+  if age < 1m {
+    "{seconds}s"
+  } else if age < 1h {
+    "{seconds / 60}m{(seconds % 60).zero_pad(2)}s"
+  } else if age < 24h {
+    "{seconds / 3600}h{(seconds / 60 % 60).zero_pad(2)}m"
+  } else {
+    "{seconds / 86_400}d"
+  }
 }

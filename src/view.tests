@@ -1,21 +1,23 @@
 // A Session runs the view with no terminal.
 import extra/tui { Frame }
-import ./samples { small_beacon }
+import ./samples { at, frame_line, small_beacon }
 
 const down = "\x1b[B"
 const up = "\x1b[A"
 const delete = "\x1b[3~"
 const escape = "\x1b"
 
-type Screen { session: ui.Session, picker: Picker, beacon: Beacon }
+type Screen { session: ui.Session, picker: Picker, station: Station, elapsed: Duration = 0s }
 
 fn Screen.new(size: (Int, Int) = (80, 24)) -> Screen {
   beacon = small_beacon()
-  Screen { session: ui.Session.new(size), picker: Picker.new(beacon), beacon }
+  Screen { session: ui.Session.new(size), picker: Picker.new(beacon), station: Station.new(beacon) }
 }
 
 fn Screen.render(edit self) -> Frame {
-  @session.render((edit provider) => with ui.View = edit provider { show(edit @picker, @beacon) })
+  @session.render((edit provider) => with ui.View = edit provider {
+    show(edit @picker, @station, at(@elapsed))
+  })
 }
 
 fn Screen.press(edit self, keys: Str) -> Frame {
@@ -23,10 +25,23 @@ fn Screen.press(edit self, keys: Str) -> Frame {
   @render()
 }
 
+fn Screen.hear(edit self, line: Str) { @station.hear(line, at(@elapsed)) }
+
+// Returns the words in one row of the watch list.
+fn Screen.watch_row(edit self, row: Size) -> Text {
+  panel = @render().text().lines()[3 + row].cut_text("││").1 else panic("there are two panels")
+  panel.replace("│", "").words().list().join(" ")
+}
+
+fn Screen.grey_words(edit self) -> List<Text> {
+  runs = @render().runs().flat_map(row => row.filter(run => run.style.color == grey.color))
+  runs.flat_map(run => run.text.words().map(word => copy word))
+}
+
 fn watched_after(keys: Str) -> List<Text> {
   var screen = Screen.new()
   _ = screen.press(keys)
-  screen.picker.watched.map(id => screen.beacon.channel(id).name)
+  screen.picker.watched.map(id => screen.station.beacon.channel(id).name)
 }
 
 test "typing narrows the channels, and Escape brings them back" {
@@ -64,6 +79,55 @@ test "typing in the watch list starts a search" {
 test "the matched letters are picked out" {
   runs = highlighted("°C_panel", "cp").filter(run => run.style == matched_letter)
   expect runs.map(run => run.text) == ["C", "p"]
+}
+
+test "a watched channel shows its value, its unit and its age" {
+  var screen = Screen.new()
+  screen.hear(frame_line(65_535, 0, [3712, 2000]))
+  screen.elapsed = 2s
+  expect screen.press("volt\rtemp\r").text().contains("Frame 65535, 2s ago")
+  expect screen.watch_row(0) == "battery_voltage 7.424 V 2s"
+  expect screen.watch_row(1) == "panel_temp - °C waiting"
+}
+
+test "only an overdue row is grey, until its next good frame" {
+  var screen = Screen.new()
+  _ = screen.press(each("volt\rtemp\r", "temp\rvolt\r", "temp\rvolt\r\t"))
+  screen.hear(frame_line(65_535, 0, [3712, 2000]))
+  screen.elapsed = 4s
+  screen.hear(frame_line(3, 1, [130]))
+  screen.elapsed = 6499ms
+  expect screen.grey_words().is_empty()
+  screen.elapsed = 6500ms
+  expect screen.grey_words() == ["battery_voltage", "7.424", "V", "6s", "overdue"]
+  screen.elapsed = 9s
+  screen.hear(frame_line(8, 0, [3700, 2000]))
+  expect screen.grey_words().is_empty()
+}
+
+test "a long value keeps its digits on a narrow screen" {
+  var screen = Screen.new((each(50, 60, 80), 10))
+  screen.hear(frame_line(0, 0, [Int.min_value(), 0]))
+  expect screen.press("volt\r").text().contains("-18446744073709551.616")
+}
+
+test "the search and its focus survive the panels being stacked" {
+  var screen = Screen.new()
+  _ = screen.press("boot\rte")
+  screen.session.resize((50, 24))
+  expect screen.press("mp\r").text().contains("Tab watch list")
+  expect screen.picker.watched.map(id => id.slot) == [2, 1]
+}
+
+test "the top line counts the frames that weren't used" {
+  var screen = Screen.new()
+  for line in ["noise", "more noise", frame_line(0, 9, [])] { screen.hear(line) }
+  expect screen.render().text().contains("0 good  2 bad  1 don't fit the channel file")
+}
+
+test "an age is shown in its largest units" {
+  expect [59_999ms, 1m, 3599s, 61m, 23h + 59m, 49h].map(age_text)
+    == ["59s", "1m00s", "59m59s", "1h01m", "23h59m", "2d"]
 }
 
 test "no keys watch a channel twice, on any size of screen" (

@@ -1,0 +1,53 @@
+// All that the ground station has heard. Lines from the demodulator go in, and the values to
+// display come out.
+import ./beacon { Beacon, ChannelId }
+import ./frames
+import ./telemetry { Telemetry }
+import ./units { Value }
+
+// How many lines there have been of each kind. A misfit has a good checksum, but isn't a frame that
+// the channel file describes.
+pub data Counts { good: Int = 0, bad_checksum: Int = 0, misfit: Int = 0 }
+
+pub type Station {
+  pub readonly beacon: Frozen<Beacon>,
+  pub readonly telemetry: Telemetry,
+  pub readonly counts: Counts = Counts {},
+}
+
+// What's displayed for one channel.
+pub data Reading { value: Value, age: Duration, is_overdue: Bool }
+
+pub fn Station.new(beacon: Beacon) -> Station {
+  Station { beacon: Frozen.of(beacon), telemetry: Telemetry.new(beacon) }
+}
+
+pub fn Station.hear(edit self, line: [u8], now: MonotonicTime) {
+  frame = frames.decode(line) catch fault {
+    match fault {
+      :bad_checksum => @counts.bad_checksum += 1
+      :malformed => @counts.misfit += 1
+    }
+
+    return
+  }
+
+  // Readings are matched to channels by position, so one too many or too few could shift them all.
+  if @beacon.cycle.get(frame.slot)?.size != frame.readings.size {
+    @counts.misfit += 1
+    return
+  }
+
+  @counts.good += 1
+  @telemetry.receive(frame, now)
+}
+
+// Returns none if no good frame has carried the channel yet.
+pub fn Station.reading(self, id: ChannelId, now: MonotonicTime) -> Reading? {
+  sample = try @telemetry.samples[id.slot]
+  Reading {
+    value: @beacon.channel(id).value(sample.readings[id.position]),
+    age: now - sample.arrival.time,
+    is_overdue: @telemetry.is_overdue(id.slot, now),
+  }
+}

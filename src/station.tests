@@ -1,0 +1,42 @@
+import ./samples { at, frame_line, small_beacon, with_checksum }
+
+fn Station.values(self) -> List<Text> {
+  @beacon.channel_ids().map(id => (@reading(id, at(0s)).map(shown => shown.value.text())) else "-")
+}
+
+fn after_first_frame() -> Station {
+  var station = Station.new(small_beacon())
+  station.hear(frame_line(7, 0, [3712, 2000]), at(0s))
+  station
+}
+
+test "a good frame gives values to its own slot's channels" {
+  var station = after_first_frame()
+  expect station.values() == ["7.424", "-48", "-", "-"]
+  station.hear(frame_line(9, 2, [12]), at(0s))
+  expect station.values() == ["7.424", "-48", "-", "12"] and station.counts == Counts { good: 2 }
+}
+
+test "a damaged frame is only counted" {
+  var station = after_first_frame()
+  station.hear(frame_line(10, 0, [3713, 2000]).replace("3713", "9713"), at(3s))
+  expect station.telemetry == after_first_frame().telemetry
+  expect station.counts == Counts { good: 1, bad_checksum: 1 }
+}
+
+test "so is a frame that doesn't fit the channel file" {
+  var station = after_first_frame()
+  station.hear(with_checksum(each("10,0,1", "10,0,1,2,3", "10,3,1", "10,0,1,x")), at(3s))
+  expect station.telemetry == after_first_frame().telemetry
+  expect station.counts == Counts { good: 1, misfit: 1 }
+}
+
+test "a frame for a slot with no channels still moves the cycle on" {
+  var beacon = small_beacon()
+  beacon.cycle[1] = []
+  var station = Station.new(beacon)
+  station.hear(frame_line(0, 0, [1, 2]), at(0s))
+  station.hear(frame_line(7, 1, []), at(1s))
+  reading = station.reading(ChannelId { slot: 0, position: 0 }, at(2s))
+  expect reading is some(Reading { age: 2s, is_overdue: true, .. })
+}
