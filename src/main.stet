@@ -1,39 +1,48 @@
-// telemetry CHANNELS
+// telemetry --channels FILE DEMODULATOR [ARGUMENT...]
 //
-// Shows a beacon's channels on the terminal until the operator quits.
+// Runs the demodulator, and shows the channels in its frames until the operator quits.
 import cli
+import exec
 import io
 import screen_io { ScreenIo }
+import tasks
 import terminal
 import extra/term_ui as ui
 import ./beacon { Beacon }
+import ./demodulator { Demodulator, LiveStation, StartError }
 import ./picker { Picker }
 import ./station { Station }
 import ./view
 
 // Shows live telemetry from a satellite's beacon.
 data Options {
-  channels: cli.File,  // the JSON file that describes the beacon's cycle and channels
+  channels: cli.File,        // the JSON file that describes the beacon's cycle and channels
+  demodulator: cli.Setting,  // the program that prints the decoded frames
+  arguments: cli.Rest,       // passed to the demodulator
 }
 
-Options is cli.Cli { channels as "CHANNELS" }
+Options is cli.Cli {
+  channels as "-c --channels FILE", demodulator as "DEMODULATOR", arguments as "ARGUMENT"
+}
 
 // How long the program has to finish after a signal such as SIGTERM.
 const time_to_stop = 5s
 
-// Takes over the terminal, runs the view until it ends, and then puts the terminal back.
-fn run_on_screen(beacon: Beacon) -> ui.Ending {
-  (ending, received) = terminal.full_screen(time_to_stop, screen => with ScreenIo = screen.io() {
-    station = Station.new(beacon)
-    var picker = Picker.new(beacon)
-    ui.run(edit picker, (edit draft, edit provider) => with ui.View = edit provider {
-      view.show(edit draft, station, Clock.monotonic())
-    })
+fn run_view(beacon: Beacon) -> ui.Ending {
+  var picker = Picker.new(beacon)
+  ui.run(edit picker, (edit draft, edit provider) => with ui.View = edit provider {
+    view.show(edit draft, LiveStation.snapshot(), Clock.monotonic())
   })
+}
 
-  // If a signal stopped the program, it exits by that signal once main has returned.
-  if received is some(signal) { Signals.exit_with_signal(signal) }
-  ending
+// Runs the demodulator beside the view, for as long as the view lasts.
+fn watch(beacon: Beacon, command: Command) -> ui.Ending {
+  var demodulator = Demodulator.start(command)
+  with LiveStation = Station.new(beacon) {
+    (_, ending) = tasks.race(() => demodulator.follow(), () => run_view(beacon))
+    demodulator.stop()
+    ending
+  }
 }
 
 fn main() -> u8 {
@@ -42,10 +51,18 @@ fn main() -> u8 {
     return io.report(2, "telemetry: can't use the channel file: {e}")
   }
 
-  ending = run_on_screen(beacon) catch e {
-    return io.report(1, "telemetry: can't use the terminal: {e}")
+  command = exec.any_program(options.demodulator.setting(), options.arguments.texts())
+  (ending, received) = terminal.full_screen(time_to_stop, screen => with ScreenIo = screen.io() {
+    watch(beacon, command)
+  }) catch e {
+    return match e {
+      StartError(problem) => io.report(1, "telemetry: can't start the demodulator: {problem}")
+      else => io.report(1, "telemetry: can't use the terminal: {e}")
+    }
   }
 
+  // If a signal stopped the program, it exits by that signal once main has returned.
+  if received is some(signal) { Signals.exit_with_signal(signal) }
   match ending {
     :quit => 0
     :interrupted => 130  // as a shell reports Ctrl-C

@@ -1,8 +1,13 @@
-// These tests run the real main on a fake terminal. Time is simulated, so waiting takes no time.
+// These tests run the real main on a fake terminal, with a scripted demodulator. Time is simulated,
+// so waiting takes no time.
+import exec { FakeExec, FakeStreams, Script, ScriptStep, Scripts }
 import sockets { FakeSignals }
 import system { FakeDisk, FakeEnv, FakeLog, FakeStdin, FakeStdout }
 import unix { FakeTerminal }
-import ./samples { channel_file }
+import extra/tui
+import ./samples { channel_file, frame_line }
+
+const ctrl_q = "\x11"
 
 fn disk_with_channel_file() -> FakeDisk {
   var disk = FakeDisk.new()
@@ -10,7 +15,9 @@ fn disk_with_channel_file() -> FakeDisk {
   disk
 }
 
-with Env = FakeEnv { vars: Map(), arguments: ["beacon.json"] },
+with Env = FakeEnv { vars: Map(), arguments: ["-c", "beacon.json", "demod", "-f", "437.5M"] },
+  Exec, Scripts = FakeExec.new(),
+  Net = FakeStreams.new(),
   Fs, Disk = disk_with_channel_file(),
   Log = FakeLog.new(),
   Signals = FakeSignals.new(),
@@ -18,30 +25,85 @@ with Env = FakeEnv { vars: Map(), arguments: ["beacon.json"] },
   Stdout, Console = FakeStdout.new(),
   Terminal = FakeTerminal.new()
 
-test "Ctrl-Q quits, and the terminal is put back" {
-  // If the key were lost, the program would rightly keep running.
-  run_as_written()
-  Stdin.after(2s, "\x11")
+fn prints(counter: u16, slot: Size, readings: [Int]) -> ScriptStep {
+  :stdout("{frame_line(counter, slot, readings)}\n")
+}
+
+// Watches the battery's voltage, and returns the words that are on the screen at this time.
+fn screen_at(time: Duration, script: Script) -> Text {
+  run_as_written()  // If the last key were lost, the program would rightly keep running.
+  Exec.register("demod", script)
+  Stdin.after(100ms, "volt\r")
+  Stdin.after(time, ctrl_q)
   expect main() == 0 and Terminal.mode is :normal
-  expect Stdout.out.contains("panel_temp")
+
+  var pane = tui.Pane.new(80, 24, 0)
+  _ = pane.push(Stdout.out.cut_bytes("\x1b[?1049l").0)  // That sequence leaves the full screen.
+  pane.frame(0).text().words().list().join(" ")
 }
 
-test "Ctrl-C isn't a success" {
+test "the demodulator gets its arguments, and is stopped at Ctrl-Q" {
+  screen = screen_at(2500ms, Script { steps: [prints(1, 0, [3712, 0]), :sleep(1h)] })
+  expect screen.contains("battery_voltage 7.424 V 2s")
+  expect Exec.calls == [["demod", "-f", "437.5M"]] and Exec.signals.first() == :term
+}
+
+test "a value goes grey in a silence, with no key pressed" {
+  (time, row) = each((6400ms, "7.424 V 6s │"), (6650ms, "7.424 V 6s overdue"))
+  expect screen_at(time, Script { steps: [prints(1, 0, [3712, 0]), :sleep(1h)] }).contains(row)
+}
+
+test "a frame may come in pieces, with CR LF, among damaged ones" {
+  line = frame_line(1, 0, [3712, 0])
+  damaged = frame_line(4, 0, [3713, 0]).replace("3713", "1713")
+  steps: List<ScriptStep> = [
+    :stdout("noise\n{line[..6]}"),
+    :sleep(1s),
+    :stdout("{line[6..]}\r\n{damaged}\n"),
+    :sleep(1h),
+  ]
+  screen = screen_at(2500ms, Script { steps })
+  expect screen.contains("1 good 2 bad") and screen.contains("7.424 V 1s")
+}
+
+test "after the demodulator exits, its last frame and its last message stay" {
+  steps: List<ScriptStep> = [:stdout(frame_line(1, 0, [3712, 0])), :stderr("12 dB\rusb error\n\n")]
+  screen = screen_at(90500ms, Script { steps, code: 3 })
+  expect screen.contains("7.424 V 1m30s overdue")
+  expect screen.contains("The demodulator exited with code 3. usb error")
+}
+
+test "Ctrl-Z doesn't suspend the program" {
+  Stdin.after(1s, "\x1a")
+  steps: List<ScriptStep> = [:sleep(2s), prints(1, 0, [3712, 0]), :sleep(1h)]
+  expect screen_at(2500ms, Script { steps }).contains("7.424 V 0s")
+}
+
+test "Ctrl-C isn't a success, and stops even a demodulator that ignores SIGTERM" {
   run_as_written()
+  Exec.register("demod", Script { steps: [:sleep(1h)], ignores_signals: true })
   Stdin.after(1s, "\x03")
-  expect main() == 130
+  expect main() == 130 and Exec.signals.first() == :term and Exec.signals.has(:kill)
 }
 
-test "the terminal is put back after SIGTERM" {
-  run_as_written()  // If the signal were lost, the program would rightly keep running.
+test "after SIGTERM, the demodulator is stopped and the terminal is put back" {
+  run_as_written()
+  Exec.register("demod", Script { steps: [:sleep(1h)] })
   Signals.after(1s, :term)
   _ = main()
   expect Terminal.mode is :normal and Signals.exit_signal == :term
+  expect Exec.signals.first() == :term
 }
 
-test "it says so if there's no terminal" {
+test "it says so if the demodulator can't be started" {
+  expect main() == 1 and Terminal.mode is :normal
+  expect Log.lines.any(line => line.contains("can't start the demodulator: no such file"))
+}
+
+test "it says so if there's no terminal, and starts nothing" {
   Terminal.attached = false
   expect main() == 1 and Log.lines.any(line => line.contains("can't use the terminal"))
+  expect Exec.calls.is_empty()
 }
 
 test "a bad channel file is reported before the screen is taken" {

@@ -1,5 +1,6 @@
 // All that the ground station has heard. Lines from the demodulator go in, and the values to
 // display come out.
+import exec { ExitStatus }
 import ./beacon { Beacon, ChannelId }
 import ./frames
 import ./telemetry { Telemetry }
@@ -13,6 +14,9 @@ pub type Station {
   pub readonly beacon: Frozen<Beacon>,
   pub readonly telemetry: Telemetry,
   pub readonly counts: Counts = Counts {},
+  // The demodulator's latest line on standard error, and how it ended, if it has.
+  pub readonly message: Text = "",
+  pub readonly exit_status: ExitStatus? = none,
 }
 
 // What's displayed for one channel.
@@ -41,6 +45,16 @@ pub fn Station.hear(edit self, line: [u8], now: MonotonicTime) {
   @counts.good += 1
   @telemetry.receive(frame, now)
 }
+
+pub fn Station.hear_overlong_line(edit self) { @counts.bad_checksum += 1 }
+
+pub fn Station.note_message(edit self, line: Str) {
+  if not line.is_blank() { @message = line }
+}
+
+pub fn Station.note_exit(edit self, status: ExitStatus) { @exit_status = status }
+
+pub fn Station.snapshot(self) -> Station { self }
 
 // Returns none if no good frame has carried the channel yet.
 pub fn Station.reading(self, id: ChannelId, now: MonotonicTime) -> Reading? {

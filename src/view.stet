@@ -36,8 +36,12 @@ pub fn show(edit picker: Picker, station: Station, now: MonotonicTime) {
     }
   })
 
+  demodulator_line(station)
   help_line(picker)
   if ui.is_pressed(:char('q'), mods: :ctrl) { ui.quit() }
+
+  // Ctrl-Z is ignored, since frames that piled up during a suspension would pass for new ones.
+  _ = ui.is_pressed(:char('z'), mods: :ctrl)
 }
 
 fn panels(
@@ -54,6 +58,17 @@ fn panels(
     () => channel_search(edit picker, station.beacon),
   )
   ui.panel("Watching", :fill, :fill, () => watch_list(edit picker, station, now))
+}
+
+fn demodulator_line(station: Station) {
+  status = station.exit_status else return ui.label(station.message, style: hint)
+  ending: Text = match status {
+    :exited(code) => "exited with code {code}"
+    :killed(signal) => "was killed by signal {signal}"
+    else => "has stopped ({status})"
+  }
+
+  ui.label("The demodulator {ending}. {station.message}", style: warning)
 }
 
 fn help_line(picker: Picker) {

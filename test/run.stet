@@ -4,7 +4,6 @@
 import exec
 import io
 import net
-import settings
 import tasks
 import extra/tui
 
@@ -23,7 +22,7 @@ fn wait_for(terminal: net.Conn, edit screen: tui.Pane, text: Str) {
 }
 
 fn main() {
-  program = settings.program("PROGRAM") else panic("PROGRAM isn't set")
+  program = Env.get("PROGRAM") else panic("PROGRAM isn't set")
   options = exec.Start {
     input: :terminal,
     output: :terminal,
@@ -33,10 +32,15 @@ fn main() {
   }
 
   io.save("beacon.json", channel_file)
-  :started(child) = exec.start("{program} beacon.json", options) else panic("it didn't start")
+  io.save("frames.txt", "65535,0,3712*48d13e8f\n")
+  :started(child) = exec.start("{program} --channels beacon.json cat frames.txt", options)
+    else panic("it didn't start")
   terminal = Exec.stream(child, :input) else panic("it has no terminal")
   var screen = tui.Pane.new(80, 24, 0)
   wait_for(terminal, edit screen, "battery")
+  terminal.add("bat\r".bytes)
+  wait_for(terminal, edit screen, "7.424")
+  wait_for(terminal, edit screen, "overdue")
   terminal.add("\x11".bytes)
 
   // Read to the end, since it can't end while the terminal's buffer is full.
