@@ -30,7 +30,8 @@ const time_to_stop = 5s
 
 fn run_view(beacon: Beacon) -> ui.Ending {
   var picker = Picker.new(beacon)
-  ui.run(edit picker, (edit draft, edit provider) => with ui.View = edit provider {
+  options = ui.Options { theme: view.theme }
+  ui.run(edit picker, options, (edit draft, edit provider) => with ui.View = edit provider {
     view.show(edit draft, LiveStation.snapshot(), Clock.monotonic())
   })
 }

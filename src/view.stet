@@ -11,6 +11,9 @@ const hint = Style { dim: true }
 const warning = Style { color: :red, bold: true }
 const grey = Style { color: :numbered(244) }
 
+// A list without the focus shows no selection, whose bold would make a grey row look live.
+pub const theme = ui.Theme { inactive_selection: Style {} }
+
 // New frames, ages and greying all appear within this time.
 const redraw_interval = 100ms
 
@@ -80,7 +83,7 @@ fn help_line(picker: Picker) {
     "Enter watch  Esc clear  Tab watch list"
   }
 
-  ui.label("↑↓ choose  {keys}  Ctrl-Q quit", style: hint)
+  ui.label("Ctrl-Q quit  ↑↓ choose  {keys}", style: hint)
 }
 
 fn reception_line(station: Station, now: MonotonicTime) {

@@ -11,7 +11,11 @@ type Screen { session: ui.Session, picker: Picker, station: Station, elapsed: Du
 
 fn Screen.new(size: (Int, Int) = (80, 24)) -> Screen {
   beacon = small_beacon()
-  Screen { session: ui.Session.new(size), picker: Picker.new(beacon), station: Station.new(beacon) }
+  Screen {
+    session: ui.Session.new(size, theme),
+    picker: Picker.new(beacon),
+    station: Station.new(beacon),
+  }
 }
 
 fn Screen.render(edit self) -> Frame {
@@ -100,6 +104,9 @@ test "only an overdue row is grey, until its next good frame" {
   expect screen.grey_words().is_empty()
   screen.elapsed = 6500ms
   expect screen.grey_words() == ["battery_voltage", "7.424", "V", "6s", "overdue"]
+  expect not screen.render()
+    .runs()
+    .any(row => row.any(run => run.style.color == grey.color and run.style.bold))
   screen.elapsed = 9s
   screen.hear(frame_line(8, 0, [3700, 2000]))
   expect screen.grey_words().is_empty()
@@ -115,7 +122,7 @@ test "the search and its focus survive the panels being stacked" {
   var screen = Screen.new()
   _ = screen.press("boot\rte")
   screen.session.resize((50, 24))
-  expect screen.press("mp\r").text().contains("Tab watch list")
+  expect screen.press("mp\r").text().contains("Ctrl-Q quit")
   expect screen.picker.watched.map(id => id.slot) == [2, 1]
 }
 
