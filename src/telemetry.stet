@@ -16,8 +16,8 @@ pub fn Arrival.counter(self) -> u16 { u16.wrap(@number) }
 pub data Sample {
   arrival: Arrival,
   readings: List<Int>,
-  // Set once a later frame finds this sample overdue. After a long silence the counter may have
-  // wrapped or restarted, and so make an old sample look recent.
+  // Set if this sample went overdue in a silence that the counter didn't account for. The counter
+  // may have wrapped or restarted meanwhile, which would make an old sample look recent.
   was_overdue: Bool = false,
 }
 
@@ -42,14 +42,30 @@ pub fn Telemetry.receive(edit self, frame: Frame, now: MonotonicTime) {
   arrival = Arrival { number: @number_for(frame.counter, now), time: now }
   if @samples[frame.slot] is some(held) and held.arrival.number >= arrival.number { return }
 
-  for slot in 0..@samples.size {
-    is_overdue = @is_overdue(slot, now)
-    if edit @samples[slot] is some(sample) { sample.was_overdue = is_overdue }
+  @advance_to(arrival)
+  @samples[frame.slot] = Sample { arrival, readings: frame.readings }
+}
+
+// Makes this frame the latest, unless it's a late one.
+fn Telemetry.advance_to(edit self, arrival: Arrival) {
+  if @latest is some(latest) {
+    if arrival.number <= latest.number { return }
+
+    // The clock had run ahead of the counter, so remember what it showed to be overdue.
+    last_passed = latest.last_passed(arrival.time, @period_ms)
+    if last_passed > arrival.number { mark_overdue(edit @samples, last_passed) }
   }
 
-  @samples[frame.slot] = Sample { arrival, readings: frame.readings }
-  if @latest is some(latest) and latest.number >= arrival.number { return }
   @latest = arrival
+}
+
+fn mark_overdue(edit samples: [Sample?], last_passed: Int) {
+  slot_count = samples.size
+  for edit slot in samples {
+    if edit slot is some(sample) {
+      sample.was_overdue = sample.is_overdue(last_passed, slot_count)
+    }
+  }
 }
 
 // A slot that has never been heard has no value to be overdue.
@@ -58,8 +74,16 @@ pub fn Telemetry.is_overdue(self, slot: Size, now: MonotonicTime) -> Bool {
 
   sample = @samples[slot] else return false
   latest = @latest else panic("a sample came from a frame")
-  last_passed = latest.number + frames_missed(now - latest.time, @period_ms)
-  sample.was_overdue or has_missed_twice(sample.arrival.number, last_passed, @samples.size)
+  sample.is_overdue(latest.last_passed(now, @period_ms), @samples.size)
+}
+
+fn Sample.is_overdue(self, last_passed: Int, slot_count: Size) -> Bool {
+  @was_overdue or has_missed_twice(@arrival.number, last_passed, slot_count)
+}
+
+// Returns the number of the last frame whose time has passed, if none has come since this one.
+fn Arrival.last_passed(self, now: MonotonicTime, period_ms: PeriodMs) -> Int {
+  @number + frames_missed(now - @time, period_ms)
 }
 
 // Works out a frame's number from its counter. A counter that's less than two cycles behind is a

@@ -1,0 +1,117 @@
+#!/usr/bin/env python3
+"""Runs the built program, $PROGRAM, on the longest cycle, with demodulators that misbehave."""
+import fcntl
+import json
+import os
+import pty
+import re
+import select
+import struct
+import subprocess
+import termios
+import time
+import zlib
+
+SLOTS = 16384
+PATIENCE = 30
+CTRL_L, CTRL_Q = b"\x0c", b"\x11"
+
+
+def words(output):
+    """Puts one space for each run of spaces and escape sequences, since a gap may be either."""
+    return re.sub(rb"(?: |\x1b\[[0-9;?]*[A-Za-z])+", b" ", output)
+
+
+class Viewer:
+    def __init__(self, shell_line):
+        self.keyboard, terminal = pty.openpty()
+        fcntl.ioctl(terminal, termios.TIOCSWINSZ, struct.pack("4H", 24, 100, 0, 0))
+        command = [os.environ["PROGRAM"], "-c", "beacon.json", "sh", "-c", shell_line]
+        self.process = subprocess.Popen(command, stdin=terminal, stdout=terminal, stderr=terminal)
+        os.close(terminal)
+        self.wait_for("Channels")
+
+    def read(self):
+        """Returns the output that's waiting, or None once the program has closed the terminal."""
+        if not select.select([self.keyboard], [], [], 0.2)[0]:
+            return b""
+        try:
+            return os.read(self.keyboard, 65536) or None
+        except OSError:
+            return None
+
+    def wait_for(self, text):
+        output, deadline, next_repaint = b"", time.monotonic() + PATIENCE, time.monotonic() + 0.5
+        while text.encode() not in words(output):
+            piece = self.read()
+            assert piece is not None and time.monotonic() < deadline, (text, words(output)[-2000:])
+            output += piece
+
+            # Only the cells that change are sent, so ask for the whole screen now and then.
+            if time.monotonic() > next_repaint:
+                os.write(self.keyboard, CTRL_L)
+                next_repaint = time.monotonic() + 0.5
+
+    def watch(self, name):
+        os.write(self.keyboard, f"{name}\r".encode())
+
+    def quit(self):
+        os.write(self.keyboard, CTRL_Q)
+        deadline = time.monotonic() + PATIENCE
+        while self.read() is not None:
+            assert time.monotonic() < deadline, "it didn't quit"
+        assert self.process.wait() == 0
+
+
+def write_files():
+    """Writes a channel file, and a recording in which the counter wraps twice."""
+    cycle = [
+        [{"name": f"probe_{slot:05}", "scale": 1, "offset": 0, "resolution": 0.001}]
+        for slot in range(SLOTS)
+    ]
+    with open("beacon.json", "w") as file:
+        json.dump({"frame_period_ms": 1000, "cycle": cycle}, file)
+
+    with open("frames.txt", "w") as file:
+        for number in range(9 * SLOTS):
+            # Slot 1 misses its last two turns.
+            if number not in (7 * SLOTS + 1, 8 * SLOTS + 1):
+                body = f"{number % 65536},{number % SLOTS},{number}"
+                file.write(f"{body}*{zlib.crc32(body.encode()):08x}\n")
+
+
+def test_a_recording_after_an_endless_line():
+    viewer = Viewer("head -c 50000000 /dev/zero; echo; cat frames.txt")
+    viewer.wait_for(f"{9 * SLOTS - 2} good 1 bad")
+    viewer.watch("probe_16383")
+    viewer.wait_for("147.455")
+    viewer.watch("probe_00001")
+    viewer.wait_for("98.305")
+    viewer.wait_for("overdue")
+    viewer.quit()
+
+
+def test_keys_work_in_a_flood():
+    viewer = Viewer("yes noise >&2 & while cat frames.txt; do :; done")
+    viewer.watch("probe_00007")
+    viewer.wait_for("Age")
+    viewer.quit()
+
+
+def test_no_process_is_left_behind():
+    viewer = Viewer("trap '' TERM; sleep 100 & echo $! > pid; echo ready >&2; wait")
+    viewer.wait_for("ready")
+    viewer.quit()
+    with open("pid") as file:
+        assert not os.path.exists(f"/proc/{file.read().strip()}")
+
+
+write_files()
+for test in [
+    test_a_recording_after_an_endless_line,
+    test_keys_work_in_a_flood,
+    test_no_process_is_left_behind,
+]:
+    start = time.monotonic()
+    test()
+    print(f"{test.__name__}: {time.monotonic() - start:.1f} s")
