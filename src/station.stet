@@ -27,6 +27,10 @@ pub fn Station.new(beacon: Beacon) -> Station {
 }
 
 pub fn Station.hear(edit self, line: [u8], now: MonotonicTime) {
+  // A line whose checksum fails changes nothing that's displayed for any channel.
+  claim if not frames.is_intact(line) { @telemetry == old @telemetry }
+  claim @beacon == old @beacon
+
   frame = frames.decode(line) catch fault {
     match fault {
       :bad_checksum => @counts.bad_checksum += 1
@@ -58,6 +62,17 @@ pub fn Station.snapshot(self) -> Station { self }
 
 // Returns none if no good frame has carried the channel yet.
 pub fn Station.reading(self, id: ChannelId, now: MonotonicTime) -> Reading? {
+  claim (result is none) == (@telemetry.samples[id.slot] is none)
+
+  // The value is the channel's own reading, exactly converted by its own scale and offset.
+  claim if result is some(shown) and @telemetry.samples[id.slot] is some(held) {
+    spec channel = @beacon.cycle[id.slot][id.position]
+    spec steps = held.readings[id.position] * channel.scale + channel.offset
+    shown.value.digits == steps * channel.resolution.digits
+      and shown.value.places == channel.resolution.places
+      and shown.is_overdue == @telemetry.is_overdue(id.slot, now)
+  }
+
   sample = try @telemetry.samples[id.slot]
   Reading {
     value: @beacon.channel(id).value(sample.readings[id.position]),

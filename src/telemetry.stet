@@ -30,14 +30,61 @@ pub type Telemetry {
   // The good frame with the highest number.
   pub readonly latest: Arrival? = none,
 }
+  // No sample is from a frame after the latest.
+  claim every slot in 0..@samples.size {
+    if @samples[slot] is some(sample) {
+      @latest is some(last) and sample.arrival.number <= last.number
+    }
+  }
 
 pub fn Telemetry.new(beacon: Beacon) -> Telemetry {
+  claim result.samples.size == beacon.cycle.size and result.period_ms == beacon.frame_period_ms
+  claim every slot in 0..result.samples.size { result.samples[slot] is none }
+
   Telemetry { period_ms: beacon.frame_period_ms, samples: List.filled(beacon.cycle.size, none) }
 }
 
 // Takes in a good frame. One that's a repeat, or older than its slot's sample, changes nothing.
 pub fn Telemetry.receive(edit self, frame: Frame, now: MonotonicTime) {
   require frame.slot < @samples.size
+  spec number = (old self).number_for(frame.counter, now)
+  spec is_newer =
+    not ((old @samples)[frame.slot] is some(before) and before.arrival.number >= number)
+
+  // A newer frame's readings become its slot's, and an older frame changes nothing.
+  claim if is_newer {
+    @samples[frame.slot] is some(sample)
+      and sample.readings == frame.readings
+      and sample.arrival == Arrival { number, time: now }
+      and not sample.was_overdue
+  } else {
+    self == old self
+  }
+
+  // The latest frame is the one with the highest number.
+  claim if old @latest is some(last) and number <= last.number {
+    @latest == old @latest
+  } else {
+    @latest == Arrival { number, time: now } and not @is_overdue(frame.slot, now)
+  }
+
+  // No other slot's readings or age change.
+  claim @samples.size == old @samples.size and @period_ms == old @period_ms
+  claim every slot in 0..@samples.size {
+    if slot != frame.slot {
+      @samples[slot]?.readings == (old @samples)[slot]?.readings
+        and @samples[slot]?.arrival == (old @samples)[slot]?.arrival
+    }
+  }
+
+  // Another slot is overdue if it already was, or if this frame shows that it was missed twice.
+  claim every slot in 0..@samples.size {
+    if slot != frame.slot and @samples[slot] is some(sample) {
+      @is_overdue(slot, now)
+        == ((old self).is_overdue(slot, now)
+          or has_missed_twice(sample.arrival.number, number, @samples.size))
+    }
+  }
 
   arrival = Arrival { number: @number_for(frame.counter, now), time: now }
   if @samples[frame.slot] is some(held) and held.arrival.number >= arrival.number { return }
@@ -71,10 +118,30 @@ fn mark_overdue(edit samples: [Sample?], last_passed: Int) {
 // A slot that has never been heard has no value to be overdue.
 pub fn Telemetry.is_overdue(self, slot: Size, now: MonotonicTime) -> Bool {
   require slot < @samples.size
+  claim result
+    == (@samples[slot] is some(held)
+      and @latest is some(last)
+      and (held.was_overdue
+        or has_missed_twice(
+          held.arrival.number,
+          last.number + frames_missed(now - last.time, @period_ms),
+          @samples.size,
+        )))
 
   sample = @samples[slot] else return false
   latest = @latest else panic("a sample came from a frame")
   sample.is_overdue(latest.last_passed(now, @period_ms), @samples.size)
+}
+
+// Waiting never brings a value back.
+pub proof fn stays_overdue(
+  telemetry: Telemetry,
+  slot: Size,
+  now: MonotonicTime,
+  later: MonotonicTime,
+) {
+  require slot < telemetry.samples.size, now <= later
+  claim if telemetry.is_overdue(slot, now) { telemetry.is_overdue(slot, later) }
 }
 
 fn Sample.is_overdue(self, last_passed: Int, slot_count: Size) -> Bool {
@@ -89,6 +156,20 @@ fn Arrival.last_passed(self, now: MonotonicTime, period_ms: PeriodMs) -> Int {
 // Works out a frame's number from its counter. A counter that's less than two cycles behind is a
 // late or repeated frame, unless the beacon has been silent for two cycles. Any other is ahead.
 fn Telemetry.number_for(self, counter: u16, now: MonotonicTime) -> Int {
+  claim result.floor_mod(65_536) == counter
+
+  // The frame gets its true number, wherever the counter wrapped, if it's ahead of the latest by up
+  // to a lap of the counter less two cycles, or if it's a late frame.
+  claim every number: Int {
+    if @latest is some(last) and number.floor_mod(65_536) == counter {
+      spec window = 2 * @samples.size
+      spec is_ahead = last.number < number <= last.number + 65_536 - window
+      spec is_recent = last.number - window < number <= last.number
+        and frames_missed(now - last.time, @period_ms) < window
+      if is_ahead or is_recent { result == number }
+    }
+  }
+
   latest = @latest else return counter
   two_cycles = 2 * @samples.size
   behind = (latest.number - counter).floor_mod(counter_range)
@@ -98,12 +179,25 @@ fn Telemetry.number_for(self, counter: u16, now: MonotonicTime) -> Int {
 
 // Returns whether the slot of frame `heard` has come round twice more by frame `last_passed`.
 fn has_missed_twice(heard: Int, last_passed: Int, slot_count: Size) -> Bool {
+  require slot_count >= 1
+
+  // Its slot is expected after each whole cycle, and at least two of those have passed.
+  claim result == ((last_passed - heard).floor_div(slot_count) >= 2)
+
   last_passed - heard >= 2 * slot_count
 }
 
 // Counts the frames that should have come during a silence. Each gets half a period's grace, so
 // that jitter in the demodulator isn't taken for a miss.
 fn frames_missed(silence: Duration, period_ms: PeriodMs) -> Int {
+  // The nth frame is counted from n and a half periods on.
+  claim result >= 0
+  claim every n: Int {
+    if n >= 1 {
+      (n <= result) == (silence.micros() >= n * period_ms * 1000 + period_ms * 500)
+    }
+  }
+
   period = period_ms * 1000
   max(silence.micros() - period / 2, 0) / period
 }
