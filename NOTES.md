@@ -13,3 +13,16 @@
 4. A value is my raw reading with its scale and offset applied, and no digit of its resolution is lost.
 5. A reading only ever shows under its own channel, and a late frame never replaces a newer value.
 6. When I quit, the demodulator stops and I get my terminal back.
+
+## Other rules
+- A frame with a good checksum that doesn't fit the channel file (an unknown slot, or the wrong number of readings) changes nothing, and has its own count on the top line.
+- A counter that's less than two cycles behind the latest is a late or repeated frame, unless the beacon has been silent for two cycles. A repeat doesn't reset a value's age.
+- A channel that has never been heard says "waiting", and is never overdue.
+- An age is the time since the frame was read. It doesn't count time for which the computer was asleep.
+- The screen is redrawn every tenth of a second. Under 80 columns, its panels are stacked.
+- If the demodulator exits, the screen says so and the values stay, going grey in their time. It isn't restarted.
+- At the end, the demodulator and all that it started get SIGTERM, and SIGKILL two seconds later.
+- Ctrl-Z does nothing, since frames that piled up during a suspension would pass for new ones.
+- The watch list is in the order picked, has each channel once, and isn't saved.
+- A cycle has at most 16,384 slots, and a frame period is from 1 ms to a day. A scale is a signed 32-bit integer, and a raw reading or an offset a 64-bit one. A resolution has no exponent, and at most nine significant digits. A line over 1 MiB counts as bad.
+- The exit code is 0 after Ctrl-Q, 130 after Ctrl-C, 2 for a bad command line or channel file, and 1 if there's no terminal or the demodulator can't start.
