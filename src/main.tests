@@ -66,6 +66,35 @@ test "a frame may come in pieces, with CR LF, among damaged ones" {
   expect screen.contains("1 good 2 bad") and screen.contains("7.424 V 1s")
 }
 
+test "a line over 1 MiB is one bad line, even if it ends as a good frame does" {
+  overlong = "x".repeat((1 << 20) + 1)
+  steps: List<ScriptStep> = [
+    prints(1, 0, [3712, 0]),
+    :stdout(overlong),
+    :sleep(1s),
+    prints(4, 0, [1, 0]),
+    prints(2, 1, [130]),
+    :sleep(1h),
+  ]
+  screen = screen_at(2500ms, Script { steps })
+  expect screen.contains("Frame 2, 1s ago 2 good 1 bad") and screen.contains("7.424 V 2s")
+}
+
+test "nothing on standard error is taken for a frame" {
+  message = frame_line(4, 0, [1, 0])
+  steps: List<ScriptStep> = [
+    prints(1, 0, [3712, 0]),
+    prints(2, 1, [130]),
+    :sleep(1s),
+    :stderr("x".repeat((1 << 20) + 1)),
+    :stderr("\n{message}\n"),
+    :sleep(1h),
+  ]
+  screen = screen_at(2500ms, Script { steps })
+  expect screen.contains("2 good 0 bad") and screen.contains("7.424 V 2s")
+  expect screen.contains(message)
+}
+
 test "after the demodulator exits, its last frame and its last message stay" {
   steps: List<ScriptStep> = [:stdout(frame_line(1, 0, [3712, 0])), :stderr("12 dB\rusb error\n\n")]
   screen = screen_at(90500ms, Script { steps, code: 3 })

@@ -18,6 +18,9 @@ pub type Station {
   pub readonly message: Text = "",
   pub readonly exit_status: ExitStatus? = none,
 }
+  // Nothing but a frame changes a value, an age or a greying, and nothing changes the channels.
+  claim every method except [hear] { @telemetry == old @telemetry }
+  claim every method { @beacon == old @beacon }
 
 // What's displayed for one channel.
 pub data Reading { value: Value, age: Duration, is_overdue: Bool }
@@ -29,7 +32,6 @@ pub fn Station.new(beacon: Beacon) -> Station {
 pub fn Station.hear(edit self, line: [u8], now: MonotonicTime) {
   // A line whose checksum fails changes nothing that's displayed for any channel.
   claim if not frames.is_intact(line) { @telemetry == old @telemetry }
-  claim @beacon == old @beacon
 
   frame = frames.decode(line) catch fault {
     match fault {

@@ -31,6 +31,16 @@ test "so is a frame that doesn't fit the channel file" {
   expect station.counts == Counts { good: 1, misfit: 1 }
 }
 
+test "an overlong line, a message and an exit leave the values alone" {
+  var station = after_first_frame()
+  station.hear(frame_line(8, 1, [130]), at(1s))
+  before = copy station.telemetry
+  station.hear_overlong_line()
+  station.note_message(frame_line(9, 2, [12]))
+  station.note_exit(:exited(1))
+  expect station.telemetry == before and station.counts == Counts { good: 2, bad_checksum: 1 }
+}
+
 test "a frame for a slot with no channels still moves the cycle on" {
   var beacon = small_beacon()
   beacon.cycle[1] = []
