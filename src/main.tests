@@ -53,6 +53,19 @@ test "a value goes grey in a silence, with no key pressed" {
   expect screen_at(time, Script { steps: [prints(1, 0, [3712, 0]), :sleep(1h)] }).contains(row)
 }
 
+test "the frame at the counter's wrap reaches the screen" {
+  steps: List<ScriptStep> = [
+    prints(65_533, 0, [3712, 0]),
+    :sleep(2s),
+    prints(65_535, 2, [17]),
+    :sleep(1s),
+    prints(0, 0, [3700, 0]),
+    :sleep(1h),
+  ]
+  screen = screen_at(7500ms, Script { steps })
+  expect screen.contains("Frame 0, 4s ago") and screen.contains("battery_voltage 7.400 V 4s │")
+}
+
 test "a frame may come in pieces, with CR LF, among damaged ones" {
   line = frame_line(1, 0, [3712, 0])
   damaged = frame_line(4, 0, [3713, 0]).replace("3713", "1713")

@@ -2,7 +2,7 @@
 // display come out.
 import exec { ExitStatus }
 import ./beacon { Beacon, ChannelId }
-import ./frames
+import ./frames { Frame }
 import ./telemetry { Telemetry }
 import ./units { Value }
 
@@ -18,6 +18,14 @@ pub type Station {
   pub readonly message: Text = "",
   pub readonly exit_status: ExitStatus? = none,
 }
+  // Greying goes by the channel file's cycle, and a sample has one reading for each of its
+  // channels.
+  claim @telemetry.samples.size == @beacon.cycle.size
+  claim @telemetry.period_ms == @beacon.frame_period_ms
+  claim every slot, channels in @beacon.cycle {
+    if @telemetry.samples[slot] is some(held) { held.readings.size == channels.size }
+  }
+
   // Nothing but a frame changes a value, an age or a greying, and nothing changes the channels.
   claim every method except [hear] { @telemetry == old @telemetry }
   claim every method { @beacon == old @beacon }
@@ -26,12 +34,53 @@ pub type Station {
 pub data Reading { value: Value, age: Duration, is_overdue: Bool }
 
 pub fn Station.new(beacon: Beacon) -> Station {
+  claim result.beacon == beacon and result.telemetry == Telemetry.new(beacon)
+
   Station { beacon: Frozen.of(beacon), telemetry: Telemetry.new(beacon) }
+}
+
+spec fn Station.is_good(self, line: [u8], frame: Frame) -> Bool {
+  frames.carries(line, frame)
+    and frame.slot < @beacon.cycle.size
+    and frame.readings.size == @beacon.cycle[frame.slot].size
+}
+
+// The frame is the first, or its counter is up to half a lap past the latest one's.
+spec fn Station.is_new(self, frame: Frame) -> Bool {
+  last = @telemetry.latest else return true
+  1 <= (frame.counter - last.number).floor_mod(65_536) <= 32_768
 }
 
 pub fn Station.hear(edit self, line: [u8], now: MonotonicTime) {
   // A line whose checksum fails changes nothing that's displayed for any channel.
-  claim if not frames.is_intact(line) { @telemetry == old @telemetry }
+  claim if not frames.is_intact(line) {
+    @telemetry == old @telemetry
+      and @counts == Counts { ..old @counts, bad_checksum: old @counts.bad_checksum + 1 }
+  }
+
+  // Nor does a line that doesn't fit the channel file.
+  claim if frames.is_intact(line) and every frame: Frame { not @is_good(line, frame) } {
+    @telemetry == old @telemetry
+      and @counts == Counts { ..old @counts, misfit: old @counts.misfit + 1 }
+  }
+
+  // Every good frame is passed on, just as it was sent.
+  claim every frame: Frame {
+    if @is_good(line, frame) {
+      @telemetry == (old @telemetry).after(frame, now)
+        and @counts == Counts { ..old @counts, good: old @counts.good + 1 }
+    }
+  }
+
+  // No new frame is lost, at the wrap or anywhere else: its readings are live at once.
+  claim every frame: Frame {
+    if @is_good(line, frame) and (old self).is_new(frame) {
+      @telemetry.samples[frame.slot] is some(held)
+        and held.readings == frame.readings
+        and held.arrival.time == now
+        and not @telemetry.is_overdue(frame.slot, now)
+    }
+  }
 
   frame = frames.decode(line) catch fault {
     match fault {
@@ -73,6 +122,11 @@ pub fn Station.reading(self, id: ChannelId, now: MonotonicTime) -> Reading? {
     shown.value.digits == steps * channel.resolution.digits
       and shown.value.places == channel.resolution.places
       and shown.is_overdue == @telemetry.is_overdue(id.slot, now)
+  }
+
+  // Its age is the time since the frame that carried it was read.
+  claim if result is some(shown) and @telemetry.samples[id.slot] is some(held) {
+    shown.age == now - held.arrival.time
   }
 
   sample = try @telemetry.samples[id.slot]

@@ -17,6 +17,18 @@ test "a good frame gives values to its own slot's channels" {
   expect station.values() == ["7.424", "-48", "-", "12"] and station.counts == Counts { good: 2 }
 }
 
+test "no frame is lost at the counter's wrap, whichever slot it's for" {
+  first = each(65_530..=65_536)
+  var station = Station.new(small_beacon())
+  for n in 0..9 {
+    id = ChannelId { slot: n % 3, position: 0 }
+    readings = List.filled(station.beacon.cycle[id.slot].size, n)
+    station.hear(frame_line(u16.wrap(first + n), id.slot, readings), at(1s * n))
+    value = station.beacon.channel(id).value(n)
+    expect station.reading(id, at(1s * n)) == Reading { value, age: 0s, is_overdue: false }
+  }
+}
+
 test "a damaged frame is only counted" {
   var station = after_first_frame()
   station.hear(frame_line(10, 0, [3713, 2000]).replace("3713", "9713"), at(3s))

@@ -25,7 +25,7 @@ pub data Sample {
 type Samples = List<Sample?> where 1 <= it.size <= max_slots
 
 pub type Telemetry {
-  period_ms: PeriodMs,
+  pub readonly period_ms: PeriodMs,
   pub readonly samples: Samples,
   // The good frame with the highest number.
   pub readonly latest: Arrival? = none,
@@ -91,6 +91,13 @@ pub fn Telemetry.receive(edit self, frame: Frame, now: MonotonicTime) {
 
   @advance_to(arrival)
   @samples[frame.slot] = Sample { arrival, readings: frame.readings }
+}
+
+// What `receive` would leave. This is for claims, which can't call a method that edits.
+pub fn Telemetry.after(self, frame: Frame, now: MonotonicTime) -> Telemetry {
+  var changed = copy self
+  changed.receive(frame, now)
+  changed
 }
 
 // Makes this frame the latest, unless it's a late one.
