@@ -1,7 +1,8 @@
 // A small beacon that the tests share. It has three slots, so its cycle doesn't divide the
 // counter's range.
 import crc
-import ./beacon { Beacon }
+import ./beacon { Beacon, Channel, PeriodMs }
+import ./units { Resolution }
 
 pub const channel_file = """
   \{"frame_period_ms": 1000, "cycle": [
@@ -14,6 +15,19 @@ pub const channel_file = """
 
 pub fn small_beacon() -> Beacon {
   Beacon.parse(channel_file) catch _ { panic("the sample is valid") }
+}
+
+// Each slot has two channels, whose values are their raw readings.
+pub fn plain_beacon(slot_count: Size, frame_period_ms: PeriodMs) -> Beacon {
+  resolution = Resolution { digits: 1, places: 0 }
+  cycle = List.filled_by(slot_count, slot => ["a", "b"].map(letter => Channel {
+    name: "{letter}{slot}",
+    scale: 1,
+    offset: 0,
+    resolution,
+  }))
+
+  Beacon { frame_period_ms, cycle }
 }
 
 pub fn with_checksum(body: Str) -> Text { "{body}*{Int(crc.crc32(0, body)).hex(8)}" }

@@ -1,4 +1,5 @@
-import ./samples { at, frame_line, small_beacon, with_checksum }
+import ./beacon { PeriodMs }
+import ./samples { at, frame_line, plain_beacon, small_beacon, with_checksum }
 
 fn Station.values(self) -> List<Text> {
   @beacon.channel_ids().map(id => (@reading(id, at(0s)).map(shown => shown.value.text())) else "-")
@@ -27,6 +28,16 @@ test "no frame is lost at the counter's wrap, whichever slot it's for" {
     value = station.beacon.channel(id).value(n)
     expect station.reading(id, at(1s * n)) == Reading { value, age: 0s, is_overdue: false }
   }
+}
+
+test "a late frame isn't taken for a repeat of one from a lap of the counter ago" {
+  var station = Station.new(plain_beacon(5, 1000))
+  station.hear(line_for(0, 5), at(0s))
+  now = at(65_541s + each(-1h, 0s, 1h))  // The clocks may have drifted apart.
+  for number in [65_541, 65_535] { station.hear(line_for(number, 5), now) }
+  reading = station.reading(ChannelId { slot: 0, position: 0 }, now)
+  expect reading
+    == Reading { value: Value { digits: 655_350, places: 0 }, age: 0s, is_overdue: false }
 }
 
 test "a damaged frame is only counted" {
@@ -61,4 +72,109 @@ test "a frame for a slot with no channels still moves the cycle on" {
   station.hear(frame_line(7, 1, []), at(1s))
   reading = station.reading(ChannelId { slot: 0, position: 0 }, at(2s))
   expect reading is some(Reading { age: 2s, is_overdue: true, .. })
+}
+
+// A model of the rules, which knows each frame's true number and counts each slot's misses one by
+// one. It shares no code with the station, and never sees a counter.
+type Model { newest: List<Heard?>, latest: Int? = none, counts: Counts = Counts {} }
+data Heard { number: Int, time: Duration }
+
+fn Model.hear(edit self, number: Int, time: Duration) {
+  edit newest = @newest[number % @newest.size]
+  if not (newest is some(heard) and heard.number >= number) { newest = Heard { number, time } }
+  @latest = max(@latest else number, number)
+  @counts.good += 1
+}
+
+// What a channel should show, when the turn of every frame up to `last_passed` is over.
+fn Model.reading(self, id: ChannelId, last_passed: Int, time: Duration) -> Reading? {
+  heard = try @newest[id.slot]
+  var misses = 0
+  for number in heard.number + 1..=last_passed {
+    if number % @newest.size == id.slot { misses += 1 }
+    if misses == 2 { break }
+  }
+
+  value = Value { digits: 10 * heard.number + id.position, places: 0 }
+  Reading { value, age: time - heard.time, is_overdue: misses == 2 }
+}
+
+// The line for a frame of `plain_beacon`, whose readings say which frame and channel they're from.
+fn line_for(number: Int, slot_count: Size) -> Text {
+  frame_line(u16.wrap(number), number % slot_count, [10 * number, 10 * number + 1])
+}
+
+// What happens to the beacon's next frame. A frame that's heard is up to 24% of a period late.
+type Fate = heard(JitterPercent) | lost | damaged(at: u8, bit: u8) | overlong | cut_short
+
+// One frame's turn, after any long run of frames that were sent out of view. Then an earlier frame
+// may turn up, late or for a second time, from this far behind the latest.
+data Turn { out_of_view: Absence?, fate: Fate, straggler: u8? }
+data Absence { laps: u8, extra: i8 }
+
+type JitterPercent = Int where 0 <= it <= 24
+type SlotCount = Int where 1 <= it <= 7
+type Turns = List<Turn> where it.size <= 40
+
+test "each value, age and greying is the model's, whatever happens to the lines" (
+  slot_count: SlotCount,
+  period_ms: PeriodMs,
+  before_wrap: u8,
+  turns: Turns,
+) {
+  var station = Station.new(plain_beacon(slot_count, period_ms))
+  var model = Model { newest: List.filled(slot_count, none) }
+  var number = 65_536 - Int(before_wrap % 32)
+  period = 1ms * period_ms
+  for turn in turns {
+    // Whole laps of the counter bring it back to near where it was.
+    if turn.out_of_view is some(absence) {
+      number += max(Int(absence.laps % 3) * 65_536 + absence.extra % 16, 0)
+    }
+
+    (due, line) = (period * number, line_for(number, slot_count))
+    match turn.fate {
+      :heard(jitter) => {
+        station.hear(line, at(due + period / 100 * jitter))
+        model.hear(number, due + period / 100 * jitter)
+      }
+      :lost => {}
+      :damaged(position, bit) => {
+        var damaged = copy line.bytes
+        damaged[position % (line.size - 8)] ^= u8(1) << (bit % 8)
+        station.hear(damaged, at(due))
+        model.counts.bad_checksum += 1
+      }
+      :overlong => {
+        station.hear_overlong_line()
+        model.counts.bad_checksum += 1
+      }
+      :cut_short => {
+        station.hear(frame_line(u16.wrap(number), number % slot_count, [0]), at(due))
+        model.counts.misfit += 1
+      }
+    }
+
+    // A frame that didn't come has half a period's grace.
+    early = due + period / 4
+    passed_early = if turn.fate is :heard(_) { number } else { number - 1 }
+
+    // NOTES.md calls a frame late only within two cycles of the latest, by its counter and by time.
+    if turn.straggler is some(behind) and model.latest is some(latest) {
+      if passed_early - latest < 2 * slot_count {
+        late = latest - behind % (2 * slot_count)
+        station.hear(line_for(late, slot_count), at(early))
+        model.hear(late, early)
+      }
+    }
+
+    for (last_passed, time) in [(passed_early, early), (number, early + period / 2)] {
+      for id in station.beacon.channel_ids() {
+        expect station.reading(id, at(time)) == model.reading(id, last_passed, time)
+      }
+    }
+
+    expect station.counts == model.counts
+    number += 1
+  }
 }

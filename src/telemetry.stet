@@ -17,7 +17,7 @@ pub data Sample {
   arrival: Arrival,
   readings: List<Int>,
   // Set if this sample went overdue in a silence that the counter didn't account for. The counter
-  // may have wrapped or restarted meanwhile, which would make an old sample look recent.
+  // may have paused or restarted meanwhile, which would make an old sample look recent.
   was_overdue: Bool = false,
 }
 
@@ -165,23 +165,32 @@ fn Arrival.last_passed(self, now: MonotonicTime, period_ms: PeriodMs) -> Int {
 fn Telemetry.number_for(self, counter: u16, now: MonotonicTime) -> Int {
   claim result.floor_mod(65_536) == counter
 
-  // The frame gets its true number, wherever the counter wrapped, if it's ahead of the latest by up
-  // to a lap of the counter less two cycles, or if it's a late frame.
+  // The frame gets its true number, wherever the counter wrapped, if it's a late frame, or ahead of
+  // the latest by up to a lap of the counter less two cycles, or ahead by any number of laps after
+  // a silence that's as long. The clock may be out by almost half a lap.
   claim every number: Int {
     if @latest is some(last) and number.floor_mod(65_536) == counter {
       spec window = 2 * @samples.size
-      spec is_ahead = last.number < number <= last.number + 65_536 - window
-      spec is_recent = last.number - window < number <= last.number
-        and frames_missed(now - last.time, @period_ms) < window
-      if is_ahead or is_recent { result == number }
+      spec gap = number - last.number
+      spec silence = frames_missed(now - last.time, @period_ms)
+      spec is_recent = -window < gap <= 0 and silence < window
+      spec is_ahead = 0 < gap <= 65_536 - window and silence < gap + 32_768
+      spec is_back = 0 < gap and silence >= window and gap - 32_768 <= silence < gap + 32_768
+      if is_recent or is_ahead or is_back { result == number }
     }
   }
 
   latest = @latest else return counter
   two_cycles = 2 * @samples.size
+  missed = frames_missed(now - latest.time, @period_ms)
   behind = (latest.number - counter).floor_mod(counter_range)
-  is_late = behind < two_cycles and frames_missed(now - latest.time, @period_ms) < two_cycles
-  if is_late { latest.number - behind } else { latest.number - behind + counter_range }
+  if behind < two_cycles and missed < two_cycles { return latest.number - behind }
+
+  // Only the clock can count whole laps. Without them, a late frame on the satellite's next pass
+  // could be taken for a repeat of one from its last.
+  ahead = counter_range - behind
+  laps = max(missed - ahead + counter_range / 2, 0) / counter_range
+  latest.number + ahead + laps * counter_range
 }
 
 // Returns whether the slot of frame `heard` has come round twice more by frame `last_passed`.
