@@ -3,6 +3,7 @@
 ## Open questions
 - **Do slots pass while nothing is heard?** SPEC.md doesn't say, but a satellite that has set sends no counter. So the channel file gives the time between frames, and in a silence a slot has passed once its frame is half that time late.
 - **What are a value's expected slots after the beacon restarts?** A counter that jumps can't be told from a run of lost frames. So a restart normally greys the older values at once, until each is heard again.
+- **Might a beacon start its cycle again when its counter wraps?** One whose slot is its counter modulo 3 does, and README.md's format rules that out. Its frames are still shown, and nothing greys while they all arrive. But a slot is expected one full cycle after its last frame, so a value that's missed across the wrap greys less than a cycle early or late. To be exact in a silence too, the channel file would have to say which kind of beacon it is.
 - **Can a channel be in several slots of the cycle?** Here it's in exactly one.
 - **May a value be rounded at all?** Here it never is: scale and offset count in steps of the channel's resolution, so the result is exact.
 
@@ -16,7 +17,7 @@
 
 ## Other rules
 - A frame with a good checksum that doesn't fit the channel file (an unknown slot, or the wrong number of readings) changes nothing, and has its own count on the top line.
-- A counter that's less than two cycles behind the latest is a late or repeated frame, unless the beacon has been silent for two cycles. A repeat doesn't reset a value's age.
+- A counter that's less than two cycles behind the latest is a late or repeated frame, unless the beacon has been silent for two cycles. A repeat doesn't reset a value's age. A frame that's later than that is taken for a restart, so its readings are shown as new.
 - A channel that has never been heard says "waiting", and is never overdue.
 - An age is the time since the frame was read. It doesn't count time for which the computer was asleep.
 - The screen is redrawn every tenth of a second. Under 80 columns, its panels are stacked.

@@ -74,6 +74,68 @@ test "a frame for a slot with no channels still moves the cycle on" {
   expect reading is some(Reading { age: 2s, is_overdue: true, .. })
 }
 
+// Plays the frames from `first` to `last` of a beacon whose slot is its counter modulo the number
+// of slots. Unless that divides 65,536, it cuts one cycle short at the wrap, against README.md's
+// format.
+fn Station.hear_modulo(edit self, first: Int, last: Int, losing_slot: Int? = none) {
+  for number in first..=last {
+    counter = u16.wrap(number)
+    slot = counter % @beacon.cycle.size
+    if slot != losing_slot {
+      @hear(frame_line(counter, slot, [number, 0]), at(1s * number))
+    }
+  }
+}
+
+fn Station.is_grey(self, slot: Size, time: Duration) -> Bool {
+  @reading(ChannelId { slot, position: 0 }, at(time))?.is_overdue == true
+}
+
+test "a cycle that's cut short at the wrap loses no frame and greys no value" {
+  slot_count = each(1..=7)
+  var station = Station.new(plain_beacon(slot_count, 1000))
+  for number in 65_500..65_570 {
+    station.hear_modulo(number, number)
+    id = ChannelId { slot: number % 65_536 % slot_count, position: 0 }
+    expect station.reading(id, at(1s * number))?.value.digits == number
+    expect every slot in 0..slot_count { not station.is_grey(slot, 1s * number + 999ms) }
+  }
+}
+
+// With three slots, counters 65535 and 0 are both for slot 0.
+test "across a short cycle, a value greys two full cycles after its frame" {
+  (slot, last_heard, goes_grey) = each(
+    (1, 65_527, 65_533),  // Before the wrap, that's at its second miss.
+    (1, 65_530, 65_536),  // One frame before its second miss.
+    (1, 65_533, 65_539),  // The same.
+    (2, 65_534, 65_540),  // The same.
+    (0, 65_532, 65_538),  // Two frames after its second miss.
+    (0, 65_535, 65_541),  // The same.
+    (0, 65_536, 65_542),  // From the wrap on, it's at the second miss again.
+    (1, 65_537, 65_543),
+  )
+  var station = Station.new(plain_beacon(3, 1000))
+  station.hear_modulo(65_520, last_heard)
+  for number in last_heard + 1..65_550 {
+    station.hear_modulo(number, number, losing_slot: slot)
+    expect station.is_grey(slot, 1s * number + 500ms) == (number >= goes_grey)
+  }
+}
+
+test "across a short cycle, a value greys after its first miss and before its third" {
+  (slot_count, last_heard) = (each(1..=7), each(65_520..65_540))
+  slot = last_heard % 65_536 % slot_count
+  var station = Station.new(plain_beacon(slot_count, 1000)), misses = 0
+  station.hear_modulo(65_500, last_heard)
+  for number in last_heard + 1..65_570 {
+    station.hear_modulo(number, number, losing_slot: slot)
+    if number % 65_536 % slot_count == slot { misses += 1 }
+    is_grey = station.is_grey(slot, 1s * number + 500ms)
+    if misses == 0 { expect not is_grey }
+    if misses >= 3 { expect is_grey }
+  }
+}
+
 // A model of the rules, which knows each frame's true number and counts each slot's misses one by
 // one. It shares no code with the station, and never sees a counter.
 type Model { newest: List<Heard?>, latest: Int? = none, counts: Counts = Counts {} }

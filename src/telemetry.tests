@@ -76,6 +76,22 @@ test "a late frame counts, but never replaces a newer value" {
   expect telemetry.overdue_slots(9500ms) == [0, 2]
 }
 
+test "a frame that's two cycles behind can't be told from a restart" {
+  var telemetry = after_one_cycle()
+  telemetry.hear(97, 0, 2s, raw: 8)
+  expect telemetry == after_one_cycle()
+
+  telemetry.hear(96, 2, 2s, raw: 8)
+  expect telemetry.reading(2) == 8 and telemetry.overdue_slots(2s) == [0, 1]
+
+  // If it was only late, the next cycle puts things right.
+  for slot in 0..3 {
+    telemetry.hear(u16(103 + slot), slot, 3s + 1s * slot, raw: 9)
+  }
+
+  expect telemetry.reading(2) == 9 and telemetry.overdue_slots(5s).is_empty()
+}
+
 type SlotCount = Int where 1 <= it <= 7
 type JitterMs = Int where 0 <= it <= 240
 
