@@ -3,6 +3,8 @@
 // Frames are given *numbers*, which are their counters without the wrap: the frame after 65535 is
 // number 65536. The cycle turns evenly through the wrap, so a slot comes round again after as many
 // numbers as there are slots.
+part greying_proof
+
 import ./beacon { Beacon, PeriodMs, max_slots }
 import ./frames { Frame }
 

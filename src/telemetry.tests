@@ -92,6 +92,17 @@ test "a frame that's two cycles behind can't be told from a restart" {
   expect telemetry.reading(2) == 9 and telemetry.overdue_slots(5s).is_empty()
 }
 
+test "the proof of greying covers a run with a wrap, a lap and a slow frame" {
+  heard = [(65_535, 0ms), (65_537, 499ms), (131_073, 0ms), (131_074, 200ms)].map(
+    ((n, delay)) => Turn { n, time: at(1s * n + delay) }
+  )
+  for n in 131_075..131_085 {
+    next = Turn { n, time: at(1s * n) }
+    expect is_grey_after(small_beacon(), at(0s), heard, 1, next)
+    expect is_grey_after(small_beacon(), at(0s), heard, 2, next) == (n > 131_079)
+  }
+}
+
 type SlotCount = Int where 1 <= it <= 7
 type JitterMs = Int where 0 <= it <= 240
 
