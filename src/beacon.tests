@@ -12,6 +12,12 @@ test "channels are listed in the order of the file" {
   expect beacon.channel(ChannelId { slot: 1, position: 0 }).value(131).text() == "25.5"
 }
 
+test "a resolution keeps every digit that the file gives it" {
+  resolution = each("0.10", "0.0625", "50", "9.99999999", "0.000000000000000000000123456789")
+  beacon = Beacon.parse(channel_file.replace("0.001", resolution))
+  expect "{beacon.channel(ChannelId { slot: 0, position: 0 }).resolution}" == resolution
+}
+
 test "a mistake in the file is refused, with where it is" {
   (right, wrong, message) = each(
     (`"scale": 5`, `"scale": 0.5`, "cycle[1][0].scale"),

@@ -14,6 +14,15 @@ pub Resolution is FromText {
   misfit = "must be a number above 0 such as 0.01, with at most nine significant digits"
 
   fn read(text: Str) -> Resolution? {
+    // It has the digits that were written, and a place for each one after the point.
+    claim if result is some(step) {
+      spec point = text.size - step.places - 1
+      (step.places == 0 and value_of_digits(text, 10) == step.digits)
+        or (point >= 0
+          and text[point] == '.'
+          and value_of_digits(text.bytes[..point] + text.bytes[point + 1..], 10) == step.digits)
+    }
+
     (whole, after_point) = text.cut('.')
     fraction = after_point else ""
     digits = try "{whole}{fraction}".parse_digits(10)
@@ -24,11 +33,39 @@ pub Resolution is FromText {
 // An exact decimal number. -1.50 has the digits -150 and two places.
 pub data Value { digits: i128, places: Size }
 
+// The text has a point before its last `places` digits, and without that it reads as `digits`.
+spec fn is_written_as(text: [u8], digits: Int, places: Size) -> Bool {
+  if places == 0 { return parsed_int(text) == digits }
+  point = text.size - places - 1
+  point >= 1
+    and '0' <= text[point - 1] <= '9'
+    and text[point] == '.'
+    and parsed_int(text[..point] + text[point + 1..]) == digits
+}
+
 pub fn Value.text(self) -> Text {
+  claim is_written_as(result, @digits, @places)
+
   sign = if @digits < 0 { "-" } else { "" }
   digits = @digits.text().trim_prefix("-").pad_start(@places + 1, '0')
+  spec plain = decimal(if @digits < 0 { -@digits } else { @digits })
+  prove plain.size >= 1 and every c in plain { '0' <= c <= '9' }
+  proof each_digit_is_a_char(plain)
+  prove @digits.text().trim_prefix("-") == plain
+  prove digits == repeated_byte('0', @places + 1 - plain.size) + plain
+  prove sign.bytes + digits.bytes == zero_padded(@digits, sign.size + @places + 1)
+  proof int_reads_back(@digits, sign.size + @places + 1)
   point = digits.size - @places
+  spec written = sign.bytes + digits.bytes[..point] + ['.'] + digits.bytes[point..]
+  prove written[..sign.size + point] + written[sign.size + point + 1..] == sign.bytes + digits.bytes
   if @places == 0 { "{sign}{digits}" } else { "{sign}{digits[..point]}.{digits[point..]}" }
+}
+
+proof fn each_digit_is_a_char(digits: [u8]) {
+  require every c in digits { '0' <= c <= '9' }
+  claim digits.char_count() == digits.size
+
+  if digits.size > 0 { each_digit_is_a_char(digits[..digits.size - 1]) }
 }
 
 // Returns (raw × scale + offset) × resolution.
