@@ -118,6 +118,72 @@ test "a long value keeps its digits on a narrow screen" {
   expect screen.press("volt\r").text().contains("-18446744073709551.616")
 }
 
+test "a value that can't fit ends in an ellipsis, so it never passes for another" {
+  var screen = Screen.new((each(10..=40), 10))
+  screen.hear(frame_line(0, 0, [Int.min_value(), 0]))
+  text = screen.press("volt\r").text()
+  shown = text.words().first_where(word => word.starts_with("-1")) else panic("there's no value")
+  whole = "-18446744073709551.616"
+  expect shown == whole or (shown.strip_suffix("…") is some(start) and whole.starts_with(start))
+}
+
+type Action = watch(channel: u8) | unwatch(row: u8) | hear(raw: u8) | lose
+type Actions = List<Action> where it.size <= 24
+
+// The value and unit of one of the sample's channels, if its raw reading is 1000 + `raw` + its
+// position.
+fn expected_value(channel: Size, raw: u8) -> Text {
+  match channel {
+    0 => "2.{(2 * Int(raw)).zero_pad(3)} V"
+    1 => "{Int(raw) - 1047} mA"
+    2 => "{460 + Int(raw) / 2}.{raw % 2 * 5} °C"
+    else => "{1000 + Int(raw)}"
+  }
+}
+
+test "each row shows its own channel's value, age and greying" (actions: Actions) {
+  names = ["battery_voltage", "battery_current", "panel_temp", "boot_count"]
+  slots = [0, 0, 1, 2]
+  var screen = Screen.new(), watched = List<Size>(), sent = 0
+  var newest: List<(Int, u8)?> = List.filled(3, none)
+  for action in actions {
+    match action {
+      :watch(channel) => {
+        _ = screen.press("{names[channel % 4]}\r")
+        watched.push_unique(channel % 4)
+      }
+      :unwatch(choice) => if not watched.is_empty() {
+        row = choice % watched.size
+        _ = screen.press("\t{up.repeat(4)}{down.repeat(row)}{delete}{escape}")
+        _ = watched.remove(row)
+      }
+      :hear(raw) => {
+        readings = List.filled_by(slots.count(slot => slot == sent % 3), at => 1000 + Int(raw) + at)
+        screen.hear(frame_line(u16.wrap(65_533 + sent), sent % 3, readings))
+        newest[sent % 3] = (sent, raw)
+      }
+      :lose => {}
+    }
+
+    if action is :hear(_) | :lose { (sent, screen.elapsed) = (sent + 1, 1s * (sent + 1)) }
+    var grey_rows = List<Text>()
+    for row, channel in watched {
+      shown = screen.watch_row(row)
+      (heard, raw) = newest[slots[channel]] else {
+        expect shown.starts_with("{names[channel]} -") and shown.ends_with("waiting")
+        continue
+      }
+
+      live = "{names[channel]} {expected_value(channel, raw)} {sent - heard}s"
+      is_overdue = sent - heard > 6
+      expect shown == if is_overdue { "{live} overdue" } else { live }
+      if is_overdue { grey_rows.push(shown) }
+    }
+
+    expect screen.grey_words().join(" ") == grey_rows.join(" ")
+  }
+}
+
 test "the search and its focus survive the panels being stacked" {
   var screen = Screen.new()
   _ = screen.press("boot\rte")
