@@ -38,6 +38,9 @@ fn run_view(beacon: Beacon) -> ui.Ending {
 
 // Runs the demodulator beside the view, for as long as the view lasts.
 fn watch(beacon: Beacon, command: Command) -> ui.Ending {
+  // However the view ends, a demodulator that was started is told to stop.
+  claim after Demodulator.start returned _ { Demodulator.stop called }
+
   var demodulator = Demodulator.start(command)
   with LiveStation = Station.new(beacon) {
     (_, ending) = tasks.race(() => demodulator.follow(), () => run_view(beacon))

@@ -128,6 +128,14 @@ test "Ctrl-C isn't a success, and stops even a demodulator that ignores SIGTERM"
   expect main() == 130 and Exec.signals.first() == :term and Exec.signals.has(:kill)
 }
 
+test "a demodulator has two seconds between SIGTERM and SIGKILL" {
+  run_as_written()
+  Exec.register("demod", Script { steps: [:sleep(1h)], ignores_signals: true })
+  Stdin.after(1s, ctrl_q)
+  start = Clock.monotonic()
+  expect main() == 0 and 3s <= Clock.monotonic() - start < 3500ms
+}
+
 test "after SIGTERM, the demodulator is stopped and the terminal is put back" {
   run_as_written()
   Exec.register("demod", Script { steps: [:sleep(1h)] })

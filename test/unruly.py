@@ -6,6 +6,7 @@ import os
 import pty
 import re
 import select
+import signal
 import struct
 import subprocess
 import termios
@@ -14,7 +15,8 @@ import zlib
 
 SLOTS = 16384
 PATIENCE = 30
-CTRL_L, CTRL_Q = b"\x0c", b"\x11"
+CTRL_C, CTRL_L, CTRL_Q = b"\x03", b"\x0c", b"\x11"
+LEAVE_FULL_SCREEN = b"\x1b[?1049l"
 
 
 def words(output):
@@ -26,6 +28,7 @@ class Viewer:
     def __init__(self, shell_line):
         self.keyboard, terminal = pty.openpty()
         fcntl.ioctl(terminal, termios.TIOCSWINSZ, struct.pack("4H", 24, 100, 0, 0))
+        self.first_modes = termios.tcgetattr(self.keyboard)
         command = [os.environ["PROGRAM"], "-c", "beacon.json", "sh", "-c", shell_line]
         self.process = subprocess.Popen(command, stdin=terminal, stdout=terminal, stderr=terminal)
         os.close(terminal)
@@ -57,10 +60,17 @@ class Viewer:
 
     def quit(self):
         os.write(self.keyboard, CTRL_Q)
-        deadline = time.monotonic() + PATIENCE
-        while self.read() is not None:
+        self.expect_exit(0)
+
+    def expect_exit(self, code):
+        """Waits for the program to end, and checks that it gave the terminal back."""
+        output, deadline = b"", time.monotonic() + PATIENCE
+        while (piece := self.read()) is not None:
             assert time.monotonic() < deadline, "it didn't quit"
-        assert self.process.wait() == 0
+            output += piece
+        assert self.process.wait() == code
+        assert LEAVE_FULL_SCREEN in output
+        assert termios.tcgetattr(self.keyboard) == self.first_modes
 
 
 def write_files():
@@ -106,11 +116,39 @@ def test_no_process_is_left_behind():
         assert not os.path.exists(f"/proc/{file.read().strip()}")
 
 
+def test_every_way_out_stops_the_demodulator():
+    """Part of its pipeline takes a moment to let go of the radio, so SIGKILL mustn't come first."""
+    with open("child.sh", "w") as file:
+        file.write("trap 'sleep 0.2; echo > released; exit' TERM\n")
+        file.write("sleep 100 & echo $$ > pid; echo ready >&2; wait\n")
+
+    for way in ["Ctrl-Q", "Ctrl-C", signal.SIGTERM, signal.SIGHUP, "a closed terminal"]:
+        viewer = Viewer("sh child.sh | cat")
+        viewer.wait_for("ready")
+        if way == "Ctrl-Q":
+            viewer.quit()
+        elif way == "Ctrl-C":
+            os.write(viewer.keyboard, CTRL_C)
+            viewer.expect_exit(130)
+        elif way == "a closed terminal":
+            os.close(viewer.keyboard)
+            viewer.process.wait(PATIENCE)
+        else:
+            viewer.process.send_signal(way)
+            viewer.expect_exit(-way)
+
+        assert os.path.exists("released"), way
+        os.remove("released")
+        with open("pid") as file:
+            assert not os.path.exists(f"/proc/{file.read().strip()}"), way
+
+
 write_files()
 for test in [
     test_a_recording_after_an_endless_line,
     test_keys_work_in_a_flood,
     test_no_process_is_left_behind,
+    test_every_way_out_stops_the_demodulator,
 ]:
     start = time.monotonic()
     test()
