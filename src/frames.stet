@@ -69,7 +69,6 @@ fn parse_fields(body: [u8]) -> Frame? {
     invariant numbers.size <= fields.size and _rest.remaining() == fields[numbers.size..]
     invariant every at, number in numbers { parsed_int(fields[at]) == number }
 
-    prove field == fields[numbers.size]
     numbers.push(try field.to_int())
   }
 

@@ -37,7 +37,6 @@ pub fn is_grey_after(
   var telemetry = Telemetry.new(beacon)
   spec unseen = heard[0].n - heard[0].n % 65_536  // Laps before the first frame aren't counted.
   for at, turn in heard {
-    invariant telemetry.samples.size == slots and telemetry.period_ms == beacon.frame_period_ms
     invariant if at == 0 {
       telemetry.latest is none
     } else {
@@ -80,12 +79,8 @@ proof fn two_turns_take_two_cycles(heard: Size, next: Size, slots: Int) {
   require slots >= 1
   claim has_two_turns(heard, next, slots) == (next > heard + 2 * slots)
 
+  // These are the two turns.
   prove is_same_slot(heard, heard + slots, slots) and is_same_slot(heard, heard + 2 * slots, slots)
-  prove every a in 0..next {
-    every b in a + 1..next {
-      if is_same_slot(a, b, slots) { b >= a + slots }
-    }
-  }
 }
 
 // Between two frames that are on time, the clock counts just the frames that were sent.

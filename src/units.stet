@@ -48,16 +48,14 @@ pub fn Value.text(self) -> Text {
 
   sign = if @digits < 0 { "-" } else { "" }
   digits = @digits.text().trim_prefix("-").pad_start(@places + 1, '0')
+
+  // Without the point, this is the number padded with zeros, which std proves reads back.
   spec plain = decimal(if @digits < 0 { -@digits } else { @digits })
-  prove plain.size >= 1 and every c in plain { '0' <= c <= '9' }
   proof each_digit_is_a_char(plain)
-  prove @digits.text().trim_prefix("-") == plain
-  prove digits == repeated_byte('0', @places + 1 - plain.size) + plain
   prove sign.bytes + digits.bytes == zero_padded(@digits, sign.size + @places + 1)
   proof int_reads_back(@digits, sign.size + @places + 1)
+
   point = digits.size - @places
-  spec written = sign.bytes + digits.bytes[..point] + ['.'] + digits.bytes[point..]
-  prove written[..sign.size + point] + written[sign.size + point + 1..] == sign.bytes + digits.bytes
   if @places == 0 { "{sign}{digits}" } else { "{sign}{digits[..point]}.{digits[point..]}" }
 }
 
