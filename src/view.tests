@@ -141,7 +141,8 @@ fn expected_value(channel: Size, raw: u8) -> Text {
   }
 }
 
-test "each row shows its own channel's value, age and greying" (actions: Actions) {
+// Takes each action on the screen and in a model, and compares every row after each one.
+fn check_rows(actions: [Action]) {
   names = ["battery_voltage", "battery_current", "panel_temp", "boot_count"]
   slots = [0, 0, 1, 2]
   var screen = Screen.new(), watched = List<Size>(), sent = 0
@@ -182,6 +183,17 @@ test "each row shows its own channel's value, age and greying" (actions: Actions
 
     expect screen.grey_words().join(" ") == grey_rows.join(" ")
   }
+}
+
+test "each row shows its own channel's value, age and greying" (actions: Actions) {
+  check_rows(actions)
+}
+
+test "so do the rows of all four channels, as they go grey and are removed" {
+  watching: List<Action> = [:watch(3), :watch(1), :watch(2), :watch(0)]
+  cycle: List<Action> = [:hear(1), :hear(2), :hear(3)]
+  fading: List<Action> = [:lose, :hear(4), :lose, :lose, :lose, :lose, :hear(5)]
+  check_rows(watching + cycle + fading + [:unwatch(each(0, 1, 2, 3)), :unwatch(0)] + cycle)
 }
 
 test "the search and its focus survive the panels being stacked" {
