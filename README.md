@@ -45,10 +45,28 @@ That's the counter (0 to 65535), the slot, and a raw integer for each of that sl
 The top line counts a line as bad if its checksum is wrong or missing. The latest line of the demodulator's standard error is shown at the bottom.
 
 ## What's proved
-- A line whose checksum fails changes no value, age or greying.
-- A frame's readings replace those of its own slot and no other, unless that slot already has the same frame or a newer one.
-- A value is overdue once two of its slots have passed, by the counter or, in a silence, by the clock. It isn't overdue before that, and neither waiting nor another slot's frame brings it back.
-- Frames are counted correctly across the counter's wrap, over any gap up to 65,536 frames less two cycles. Longer gaps, which are left to the clock, and restarts are only tested.
-- Each channel's number is exactly its own reading under the formula above. That arithmetic can't overflow or round.
+From a line to the values:
+- A line whose checksum fails changes no value, age or greying. Nor does a line that's too long or doesn't fit the channel file, a message from the demodulator, or its exit.
+- Every good line is read as exactly the frame that it carries. Its readings replace those of its own slot and no other, unless that slot already has the same frame or a newer one.
+- Each line of up to 1 MiB adds one to the right count: good, bad or not fitting.
+- A frame whose counter is up to half a lap past the latest always gives its slot fresh values, at the wrap too.
+- Each channel's value is exactly its own reading under the formula above. That arithmetic can't overflow or round, and the value's text has every digit.
+- A value's age is the time since its frame was read.
 
-The rest is only tested: reading the channel file, reading a good line's fields and passing its frame on, writing a number as text, the search, the screen, and running and stopping the demodulator. Greying is also tested against a model that counts every miss.
+Greying:
+- A value is overdue once two full cycles have passed since its frame, by the counter or, in a silence, by the clock. It isn't overdue before that, and neither waiting nor another slot's frame brings it back.
+- Over a whole run, a value is grey exactly when the beacon has since sent two frames for its slot, whichever frames are lost and however often the counter wraps. That's proved for frames that come in order and less than half a period late, with their slots turning evenly, and at the times when the next frame is awaited, in the half period after it's due.
+- A late or repeated frame never replaces a newer value, if it's within two cycles of the latest both by its counter and by the clock. Beyond that it can't be told from a restart.
+
+However the view ends, short of a crash, the program goes on to stop the demodulator. That it does stop is only tested.
+
+## What's only tested
+- Cutting the demodulator's output into lines, and noting when each came.
+- That the checksum is the same as zlib's.
+- Reading the channel file, though a resolution's digits and places are proved to be those of its text.
+- The search and the screen: that each row has its own channel's value, age and grey, and that a value with no room ends in "…".
+- The signals that stop the demodulator, the exit codes, and getting the terminal back.
+- Whole runs with late, repeated and damaged frames, against a model that counts every miss, at any frame period and with up to seven slots.
+- Restarts, and a beacon whose slot is its counter modulo the cycle. If that cuts a cycle short at the wrap, no frame is lost, but a value that's missed there greys up to a cycle early or late (see NOTES.md).
+
+Some indexes, and the overflow of frame numbers and counts, are checked as the program runs. The proofs don't rule out a crash there.
