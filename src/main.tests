@@ -3,7 +3,7 @@
 import exec { FakeExec, FakeStreams, Script, ScriptStep, Scripts }
 import sockets { FakeSignals }
 import system { FakeDisk, FakeEnv, FakeLog, FakeStdin, FakeStdout }
-import unix { FakeTerminal }
+import unix { FakeProcess, FakeTerminal }
 import extra/tui
 import ./samples { channel_file, frame_line }
 
@@ -20,6 +20,7 @@ with Env = FakeEnv { vars: Map(), arguments: ["-c", "beacon.json", "demod", "-f"
   Net = FakeStreams.new(),
   Fs, Disk = disk_with_channel_file(),
   Log = FakeLog.new(),
+  Process = FakeProcess.new(),
   Signals = FakeSignals.new(),
   Stdin = FakeStdin { input: [], stays_open: true },
   Stdout, Console = FakeStdout.new(),
@@ -51,6 +52,24 @@ test "the demodulator gets its arguments, and is stopped at Ctrl-Q" {
 test "a value goes grey in a silence, with no key pressed" {
   (time, row) = each((6400ms, "7.424 V 6s │"), (6650ms, "7.424 V 6s overdue"))
   expect screen_at(time, Script { steps: [prints(1, 0, [3712, 0]), :sleep(1h)] }).contains(row)
+}
+
+fn close_lid(after: Duration, length: Duration) {
+  _ = tasks.sleep(after)
+  Process.time_asleep += length
+}
+
+test "a value ages and goes grey while the computer is asleep" {
+  (length, row) = each((3s, "7.424 V 5s │"), (5s, "7.424 V 7s overdue"), (8h, "V 8h00m overdue"))
+  script = Script { steps: [prints(1, 0, [3712, 0]), :sleep(1h)] }
+  (screen, _) = tasks.all(() => screen_at(2500ms, script), () => close_lid(after: 1s, length))
+  expect screen.contains(row)
+}
+
+test "a frame that comes after the computer wakes is live" {
+  script = Script { steps: [prints(1, 0, [1, 0]), :sleep(2s), prints(28_804, 0, [3712, 0])] }
+  (screen, _) = tasks.all(() => screen_at(3500ms, script), () => close_lid(after: 1s, length: 8h))
+  expect screen.contains("Frame 28804, 1s ago") and screen.contains("7.424 V 1s │")
 }
 
 test "the frame at the counter's wrap reaches the screen" {
