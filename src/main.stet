@@ -1,6 +1,7 @@
 // telemetry --channels FILE DEMODULATOR [ARGUMENT...]
 //
 // Runs the demodulator, and shows the channels in its frames until the operator quits.
+import children { Children }
 import cli
 import exec
 import io
@@ -40,6 +41,10 @@ fn run_view(beacon: Beacon) -> ui.Ending {
 fn watch(beacon: Beacon, command: Command) -> ui.Ending {
   // However the view ends, a demodulator that was started is told to stop.
   claim after Demodulator.start returned _ { Demodulator.stop called }
+
+  // Clock stands still while the computer sleeps, or jumps when the date is set. So it can't be
+  // used for an age or for greying, but only for the libraries' own timers.
+  claim never uses Clock except [ui.run, Children.add, Children.wait, Children.stop_all]
 
   var demodulator = Demodulator.start(command)
   with LiveStation = Station.new(beacon) {
