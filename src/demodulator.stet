@@ -5,6 +5,7 @@ import streams { LineReader }
 import system
 import tasks
 import ./station { Station }
+import ./uptime
 
 // The view reads the station that the demodulator's task feeds.
 pub shared port LiveStation = Station {
@@ -74,7 +75,7 @@ pub fn Demodulator.follow(edit self) {
 pub fn Demodulator.stop(edit self) { @process.stop_all() }
 
 fn Demodulator.read_frames(edit self, take bytes: List<u8>, is_last: Bool) {
-  now = Clock.monotonic()
+  now = uptime.now()
   loop {
     has_line = @frames.next_from_buffer(edit bytes, is_last) catch _ {
       LiveStation.hear_overlong_line()

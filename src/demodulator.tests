@@ -1,8 +1,9 @@
 import exec { FakeExec, FakeStreams, Script, ScriptStep, Scripts }
 import sim
+import unix { FakeProcess }
 import ./samples { frame_line, plain_beacon }
 
-with Exec, Scripts = FakeExec.new(), Net = FakeStreams.new()
+with Exec, Scripts = FakeExec.new(), Net = FakeStreams.new(), Process = FakeProcess.new()
 
 type Line = frame | frame_with_cr | noise | empty
 type Lines = List<Line> where it.size <= 12
@@ -23,7 +24,7 @@ test "each line reaches the station once, as its end is read" (lines: Lines, siz
 
   var expected = Station.new(plain_beacon(5, 1000)), steps = List<ScriptStep>()
   var written = 0, unfinished = ""
-  start = Clock.monotonic()
+  start = uptime.now()
   for second, size in sizes.first_items(20).map(size => Int(size % 48)) + [output.size] {
     piece = output[written..].first_bytes(size)
     written += piece.size

@@ -13,6 +13,7 @@ import ./beacon { Beacon }
 import ./demodulator { Demodulator, LiveStation, StartError }
 import ./picker { Picker }
 import ./station { Station }
+import ./uptime
 import ./view
 
 // Shows live telemetry from a satellite's beacon.
@@ -33,7 +34,7 @@ fn run_view(beacon: Beacon) -> ui.Ending {
   var picker = Picker.new(beacon)
   options = ui.Options { theme: view.theme }
   ui.run(edit picker, options, (edit draft, edit provider) => with ui.View = edit provider {
-    view.show(edit draft, LiveStation.snapshot(), Clock.monotonic())
+    view.show(edit draft, LiveStation.snapshot(), uptime.now())
   })
 }
 
