@@ -40,6 +40,16 @@ test "a late frame isn't taken for a repeat of one from a lap of the counter ago
     == Reading { value: Value { digits: 655_350, places: 0 }, age: 0s, is_overdue: false }
 }
 
+test "a beacon that restarts after every cycle still has each reading shown" {
+  var station = Station.new(plain_beacon(3, 1000))
+  for second in 0..12 {
+    slot = second % 3
+    station.hear(frame_line(u16(slot), slot, [second, 0]), at(1s * second))
+    expect station.reading(ChannelId { slot, position: 0 }, at(1s * second))
+      == Reading { value: Value { digits: second, places: 0 }, age: 0s, is_overdue: false }
+  }
+}
+
 test "a damaged frame is only counted" {
   var station = after_first_frame()
   station.hear(frame_line(10, 0, [3713, 2000]).replace("3713", "9713"), at(3s))
