@@ -82,6 +82,15 @@ pub fn Station.hear(edit self, line: [u8], now: MonotonicTime) {
     }
   }
 
+  // A good frame's readings only ever give way to those of a later counter, within two cycles.
+  claim every frame: Frame {
+    if @is_good(line, frame) {
+      @telemetry.samples[frame.slot] is some(held)
+        and (held.readings == frame.readings
+          or 1 <= (held.arrival.number - frame.counter).floor_mod(65_536) < 2 * @beacon.cycle.size)
+    }
+  }
+
   frame = frames.decode(line) catch fault {
     match fault {
       :bad_checksum => @counts.bad_checksum += 1
