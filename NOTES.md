@@ -17,7 +17,7 @@
 
 ## Other rules
 - A frame with a good checksum that doesn't fit the channel file (an unknown slot, or the wrong number of readings) changes nothing, and has its own count on the top line.
-- A counter that's less than two cycles behind the latest is a late or repeated frame, unless the beacon has been silent for two cycles. A repeat doesn't reset a value's age. A frame that's later than that is taken for a restart, so its readings are shown as new.
+- A counter that's less than two cycles behind the latest is a late or repeated frame, unless the beacon has been silent for two cycles, or its slot has that same counter with other readings. Any other frame that's behind is taken for a restart, so its readings are shown as new. A repeat doesn't reset a value's age.
 - A channel that has never been heard says "waiting", and is never overdue.
 - An age is the time since the frame was read. Ages and greying count time for which the computer was asleep.
 - The screen is redrawn every tenth of a second. Under 80 columns, its panels are stacked.

@@ -49,7 +49,7 @@ pub fn Telemetry.new(beacon: Beacon) -> Telemetry {
 // Takes in a good frame. One that's a repeat, or older than its slot's sample, changes nothing.
 pub fn Telemetry.receive(edit self, frame: Frame, now: MonotonicTime) {
   require frame.slot < @samples.size
-  spec number = (old self).number_for(frame.counter, now)
+  spec number = (old self).number_for(frame, now)
   spec is_newer =
     not ((old @samples)[frame.slot] is some(before) and before.arrival.number >= number)
 
@@ -88,7 +88,7 @@ pub fn Telemetry.receive(edit self, frame: Frame, now: MonotonicTime) {
     }
   }
 
-  arrival = Arrival { number: @number_for(frame.counter, now), time: now }
+  arrival = Arrival { number: @number_for(frame, now), time: now }
   if @samples[frame.slot] is some(held) and held.arrival.number >= arrival.number { return }
 
   @advance_to(arrival)
@@ -163,36 +163,51 @@ fn Arrival.last_passed(self, now: MonotonicTime, period_ms: PeriodMs) -> Int {
 }
 
 // Works out a frame's number from its counter. A counter that's less than two cycles behind is a
-// late or repeated frame, unless the beacon has been silent for two cycles. Any other is ahead.
-fn Telemetry.number_for(self, counter: u16, now: MonotonicTime) -> Int {
-  claim result.floor_mod(65_536) == counter
+// late or repeated frame, unless the beacon has been silent for two cycles or is seen to have
+// restarted. Any other is ahead.
+fn Telemetry.number_for(self, frame: Frame, now: MonotonicTime) -> Int {
+  require frame.slot < @samples.size
+  claim result.floor_mod(65_536) == frame.counter
 
   // The frame gets its true number, wherever the counter wrapped, if it's a late frame, or ahead of
   // the latest by up to a lap of the counter less two cycles, or ahead by any number of laps after
   // a silence that's as long. The clock may be out by almost half a lap.
   claim every number: Int {
-    if @latest is some(last) and number.floor_mod(65_536) == counter {
+    if @latest is some(last) and number.floor_mod(65_536) == frame.counter {
       spec window = 2 * @samples.size
       spec gap = number - last.number
       spec silence = frames_missed(now - last.time, @period_ms)
-      spec is_recent = -window < gap <= 0 and silence < window
+      spec is_same_run = not (@samples[frame.slot] is some(held)
+        and held.arrival.number == number
+        and held.readings != frame.readings)
+      spec is_recent = -window < gap <= 0 and silence < window and is_same_run
       spec is_ahead = 0 < gap <= 65_536 - window and silence < gap + 32_768
       spec is_back = 0 < gap and silence >= window and gap - 32_768 <= silence < gap + 32_768
       if is_recent or is_ahead or is_back { result == number }
     }
   }
 
-  latest = @latest else return counter
+  latest = @latest else return frame.counter
   two_cycles = 2 * @samples.size
   missed = frames_missed(now - latest.time, @period_ms)
-  behind = (latest.number - counter).floor_mod(counter_range)
-  if behind < two_cycles and missed < two_cycles { return latest.number - behind }
+  behind = (latest.number - frame.counter).floor_mod(counter_range)
+  earlier = latest.number - behind
+  if behind < two_cycles and missed < two_cycles and not @conflicts(frame, earlier) {
+    return earlier
+  }
 
   // Only the clock can count whole laps. Without them, a late frame on the satellite's next pass
   // could be taken for a repeat of one from its last.
   ahead = counter_range - behind
   laps = max(missed - ahead + counter_range / 2, 0) / counter_range
   latest.number + ahead + laps * counter_range
+}
+
+// A repeat has the same readings. So if its slot has this number with others, the beacon restarted.
+fn Telemetry.conflicts(self, frame: Frame, number: Int) -> Bool {
+  @samples[frame.slot] is some(held)
+    and held.arrival.number == number
+    and held.readings != frame.readings
 }
 
 // Returns whether the slot of frame `heard` has come round twice more by frame `last_passed`.

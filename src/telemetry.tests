@@ -61,8 +61,29 @@ test "after a restart, the new frames are shown and the old values are grey" {
 test "a repeated frame changes nothing" {
   var telemetry = after_one_cycle()
   slot = each(0..3)
-  telemetry.hear(u16(100 + slot), slot, 4s, raw: 8)
+  telemetry.hear(u16(100 + slot), slot, 4s, raw: 7)
   expect telemetry == after_one_cycle()
+}
+
+test "the same counter with other readings is a restart" {
+  var telemetry = after_one_cycle()
+  slot = each(0..3)
+  telemetry.hear(u16(100 + slot), slot, 4s, raw: 8)
+  expect telemetry.reading(slot) == 8
+  expect telemetry.overdue_slots(4s) == [0, 1, 2].filter(other => other != slot)
+}
+
+test "a restart from the second cycle is noticed within one cycle" {
+  var telemetry = Telemetry.new(small_beacon())
+  for n in 0..6 { telemetry.hear(u16(n), n % 3, 1s * n, raw: 7) }
+
+  // These can't be told from late frames.
+  for n in 0..3 { telemetry.hear(u16(n), n % 3, 6s + 1s * n, raw: 8) }
+  expect [0, 1, 2].all(slot => telemetry.reading(slot) == 7)
+
+  for n in 3..6 { telemetry.hear(u16(n), n % 3, 6s + 1s * n, raw: 8) }
+  expect [0, 1, 2].all(slot => telemetry.reading(slot) == 8)
+  expect telemetry.overdue_slots(11s).is_empty()
 }
 
 test "a late frame counts, but never replaces a newer value" {
