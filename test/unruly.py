@@ -116,12 +116,23 @@ def test_no_process_is_left_behind():
         assert not os.path.exists(f"/proc/{file.read().strip()}")
 
 
-def test_every_way_out_stops_the_demodulator():
-    """Part of its pipeline takes a moment to let go of the radio, so SIGKILL mustn't come first."""
+def write_radio_script():
+    """It takes a moment to let go of the radio, so SIGKILL mustn't come first."""
     with open("child.sh", "w") as file:
         file.write("trap 'sleep 0.2; echo > released; exit' TERM\n")
         file.write("sleep 100 & echo $$ > pid; echo ready >&2; wait\n")
 
+
+def expect_radio_released(case):
+    assert os.path.exists("released"), case
+    with open("pid") as file:
+        assert not os.path.exists(f"/proc/{file.read().strip()}"), case
+    os.remove("released")
+    os.remove("pid")
+
+
+def test_every_way_out_stops_the_demodulator():
+    write_radio_script()
     for way in ["Ctrl-Q", "Ctrl-C", signal.SIGTERM, signal.SIGHUP, "a closed terminal"]:
         viewer = Viewer("sh child.sh | cat")
         viewer.wait_for("ready")
@@ -137,10 +148,16 @@ def test_every_way_out_stops_the_demodulator():
             viewer.process.send_signal(way)
             viewer.expect_exit(-way)
 
-        assert os.path.exists("released"), way
-        os.remove("released")
-        with open("pid") as file:
-            assert not os.path.exists(f"/proc/{file.read().strip()}"), way
+        expect_radio_released(way)
+
+
+def test_what_a_demodulator_leaves_behind_gets_sigterm():
+    write_radio_script()
+    for launcher, ending in [("", "exit 3"), ("setsid", "exit 0"), ("", "kill -KILL $$")]:
+        viewer = Viewer(f"{launcher} sh child.sh & until [ -s pid ]; do sleep 0.05; done; {ending}")
+        viewer.wait_for("The demodulator")
+        viewer.quit()
+        expect_radio_released((launcher, ending))
 
 
 write_files()
@@ -149,6 +166,7 @@ for test in [
     test_keys_work_in_a_flood,
     test_no_process_is_left_behind,
     test_every_way_out_stops_the_demodulator,
+    test_what_a_demodulator_leaves_behind_gets_sigterm,
 ]:
     start = time.monotonic()
     test()
