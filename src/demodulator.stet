@@ -36,8 +36,16 @@ pub StartError is Shown {
 }
 
 pub fn Demodulator.start(command: Command) -> Demodulator {
-  // A demodulator is often a script that runs a pipeline, and a tree stops all of that.
-  started = exec.start(command, exec.Start { output: :pipe, error: :pipe, group: :tree(0s) })
+  // A demodulator is often a script that runs a pipeline, and a tree stops all of that. If the
+  // script ends first, what it leaves behind has the same time to exit.
+  options = exec.Start {
+    output: :pipe,
+    error: :pipe,
+    group: :tree(0s),
+    ends_group: :after(time_to_exit),
+  }
+
+  started = exec.start(command, options)
   match started {
     :started(_) => {}
     :not_runnable => fail StartError.not_runnable
