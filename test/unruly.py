@@ -55,6 +55,11 @@ class Viewer:
                 os.write(self.keyboard, CTRL_L)
                 next_repaint = time.monotonic() + 0.5
 
+    def cpu_seconds(self):
+        with open(f"/proc/{self.process.pid}/stat") as file:
+            user, system = file.read().rpartition(")")[2].split()[11:13]
+        return (int(user) + int(system)) / os.sysconf("SC_CLK_TCK")
+
     def watch(self, name):
         os.write(self.keyboard, f"{name}\r".encode())
 
@@ -106,6 +111,16 @@ def test_keys_work_in_a_flood():
     viewer.watch("probe_00007")
     viewer.wait_for("Age")
     viewer.quit()
+
+
+def test_a_long_message_leaves_the_viewer_idle():
+    viewer = Viewer("(printf binary; head -c 1000000 /dev/zero; echo) >&2; sleep 100")
+    viewer.wait_for("binary")
+    before = viewer.cpu_seconds()
+    time.sleep(2)
+    used = viewer.cpu_seconds() - before
+    viewer.quit()
+    assert used < 0.5, used
 
 
 def test_no_process_is_left_behind():
@@ -164,6 +179,7 @@ write_files()
 for test in [
     test_a_recording_after_an_endless_line,
     test_keys_work_in_a_flood,
+    test_a_long_message_leaves_the_viewer_idle,
     test_no_process_is_left_behind,
     test_every_way_out_stops_the_demodulator,
     test_what_a_demodulator_leaves_behind_gets_sigterm,
