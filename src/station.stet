@@ -10,12 +10,17 @@ import ./units { Value }
 // the channel file describes.
 pub data Counts { good: Int = 0, bad_checksum: Int = 0, misfit: Int = 0 }
 
+// A message is laid out at every redraw, so it can't be much longer than a screen is wide.
+const max_message_bytes = 4096
+
+type Message = Text where it.size <= max_message_bytes
+
 pub type Station {
   pub readonly beacon: Frozen<Beacon>,
   pub readonly telemetry: Telemetry,
   pub readonly counts: Counts = Counts {},
   // The demodulator's latest line on standard error, and how it ended, if it has.
-  pub readonly message: Text = "",
+  pub readonly message: Message = "",
   pub readonly exit_status: ExitStatus? = none,
 }
   // Greying goes by the channel file's cycle, and a sample has one reading for each of its
