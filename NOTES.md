@@ -21,6 +21,7 @@
 - A channel that has never been heard says "waiting", and is never overdue.
 - An age is the time since the frame was read. Ages and greying count time for which the computer was asleep.
 - The screen is redrawn every tenth of a second. Under 80 columns, its panels are stacked.
+- Only the first 4 KiB of a message from the demodulator are kept.
 - If the demodulator exits, the screen says so and the values stay, going grey in their time. It isn't restarted.
 - At the end, the demodulator and all that it started get SIGTERM, and SIGKILL two seconds later. So does whatever it leaves running if it exits first, so a script has to wait for its programs.
 - Ctrl-Z does nothing, since frames that piled up during a suspension would pass for new ones.

@@ -118,7 +118,7 @@ pub fn Station.hear(edit self, line: [u8], now: MonotonicTime) {
 pub fn Station.hear_overlong_line(edit self) { @counts.bad_checksum += 1 }
 
 pub fn Station.note_message(edit self, line: Str) {
-  if not line.is_blank() { @message = line }
+  if not line.is_blank() { @message = line.first_bytes(max_message_bytes) }
 }
 
 pub fn Station.note_exit(edit self, status: ExitStatus) { @exit_status = status }

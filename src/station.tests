@@ -74,6 +74,12 @@ test "an overlong line, a message and an exit leave the values alone" {
   expect station.telemetry == before and station.counts == Counts { good: 2, bad_checksum: 1 }
 }
 
+test "a long message is cut between two characters" {
+  var station = after_first_frame()
+  station.note_message("€".repeat(2000))
+  expect station.message == "€".repeat(1365)
+}
+
 test "a frame for a slot with no channels still moves the cycle on" {
   var beacon = small_beacon()
   beacon.cycle[1] = []
