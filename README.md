@@ -48,8 +48,8 @@ The top line counts a line as bad if its checksum is wrong or missing. The lates
 From a line to the values:
 - A line whose checksum fails changes no value, age or greying. Nor does a line that's too long or doesn't fit the channel file, a message from the demodulator, or its exit.
 - Every good line is read as exactly the frame that it carries. Its readings replace those of its own slot and no other, unless that slot already has the same counter and readings, or a counter that's later by less than two cycles.
-- Each line of up to 1 MiB adds one to the right count: good, bad or not fitting.
-- A frame whose counter is up to half a lap past the latest always gives its slot fresh values, at the wrap too.
+- Each line adds one to the right count: good, bad or not fitting. Nothing else changes a count.
+- A frame whose counter is up to half a lap past the latest always gives its slot fresh values, at the wrap too. So does any frame that ends a silence of two cycles and half a period.
 - Each channel's value is exactly its own reading under the formula above. That arithmetic can't overflow or round, and the value's text has every digit.
 - A value's age is the time since its frame was read.
 

@@ -42,6 +42,7 @@ fn run_view(beacon: Beacon) -> ui.Ending {
 fn watch(beacon: Beacon, command: Command) -> ui.Ending {
   // However the view ends, a demodulator that was started is told to stop.
   claim after Demodulator.start returned _ { Demodulator.stop called }
+  claim after run_view returned _ { Demodulator.stop called }
 
   // Clock stands still while the computer sleeps, or jumps when the date is set. So it can't be
   // used for an age or for greying, but only for the libraries' own timers.

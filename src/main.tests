@@ -5,7 +5,7 @@ import sockets { FakeSignals }
 import system { FakeDisk, FakeEnv, FakeLog, FakeStdin, FakeStdout }
 import unix { FakeProcess, FakeTerminal }
 import extra/tui
-import ./samples { channel_file, frame_line }
+import ./samples { channel_file, frame_line, with_checksum }
 
 const ctrl_q = "\x11"
 
@@ -110,6 +110,13 @@ test "a line over 1 MiB is one bad line, even if it ends as a good frame does" {
   ]
   screen = screen_at(2500ms, Script { steps })
   expect screen.contains("Frame 2, 1s ago 2 good 1 bad") and screen.contains("7.424 V 2s")
+}
+
+test "a frame may take 1 MiB with its line ending, and no more" {
+  ending = each("\n", "\r\n")
+  (size, counts) = each((1 << 20, "1 good 0 bad"), ((1 << 20) + 1, "0 good 1 bad"))
+  line = with_checksum("1,0,3712,".pad_end(size - 9 - ending.size, '0')) + ending
+  expect screen_at(2500ms, Script { steps: [:stdout(line), :sleep(1h)] }).contains(counts)
 }
 
 test "nothing on standard error is taken for a frame" {

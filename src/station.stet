@@ -35,6 +35,9 @@ pub type Station {
   claim every method except [hear] { @telemetry == old @telemetry }
   claim every method { @beacon == old @beacon }
 
+  // Only a line of output is counted.
+  claim every method except [hear, hear_overlong_line] { @counts == old @counts }
+
 // What's displayed for one channel.
 pub data Reading { value: Value, age: Duration, is_overdue: Bool }
 
@@ -50,10 +53,12 @@ spec fn Station.is_good(self, line: [u8], frame: Frame) -> Bool {
     and frame.readings.size == @beacon.cycle[frame.slot].size
 }
 
-// The frame is the first, or its counter is up to half a lap past the latest one's.
-spec fn Station.is_new(self, frame: Frame) -> Bool {
+// The frame is the first, or its counter is up to half a lap past the latest one's, or it ends a
+// silence of two cycles and half a period, whatever its counter is.
+spec fn Station.is_new(self, frame: Frame, now: MonotonicTime) -> Bool {
   last = @telemetry.latest else return true
   1 <= (frame.counter - last.number).floor_mod(65_536) <= 32_768
+    or (now - last.time).micros() >= (4 * @beacon.cycle.size + 1) * @beacon.frame_period_ms * 500
 }
 
 pub fn Station.hear(edit self, line: [u8], now: MonotonicTime) {
@@ -79,7 +84,7 @@ pub fn Station.hear(edit self, line: [u8], now: MonotonicTime) {
 
   // No new frame is lost, at the wrap or anywhere else: its readings are live at once.
   claim every frame: Frame {
-    if @is_good(line, frame) and (old self).is_new(frame) {
+    if @is_good(line, frame) and (old self).is_new(frame, now) {
       @telemetry.samples[frame.slot] is some(held)
         and held.readings == frame.readings
         and held.arrival.time == now
@@ -115,7 +120,11 @@ pub fn Station.hear(edit self, line: [u8], now: MonotonicTime) {
   @telemetry.receive(frame, now)
 }
 
-pub fn Station.hear_overlong_line(edit self) { @counts.bad_checksum += 1 }
+pub fn Station.hear_overlong_line(edit self) {
+  claim @counts == Counts { ..old @counts, bad_checksum: old @counts.bad_checksum + 1 }
+
+  @counts.bad_checksum += 1
+}
 
 pub fn Station.note_message(edit self, line: Str) {
   if not line.is_blank() { @message = line.first_bytes(max_message_bytes) }
