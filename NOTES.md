@@ -2,7 +2,8 @@
 
 ## Open questions
 - **Do slots pass while nothing is heard?** SPEC.md doesn't say, but a satellite that has set sends no counter. So the channel file gives the time between frames, and in a silence a slot has passed once its frame is half that time late.
-- **What are a value's expected slots after the beacon restarts?** A counter that jumps can't be told from a run of lost frames. So a restart normally greys the older values at once, until each is heard again.
+- **What are a value's expected slots after the beacon restarts?** A counter that jumps can't be told from a run of lost frames. So a restart normally greys the older values at once, until each is heard again, though they may not have missed a slot. Going by the clock alone would keep them live, but would grey nothing in a recording that's played back at once.
+- **Can the demodulator print frames late, or twice?** SPEC.md doesn't say. Here it can, and a counter alone can't tell such a frame from a restart, so the line is drawn at two cycles. That has a cost on each side. A frame that's later than that replaces a newer value, and greys the others for a cycle. And after a restart that goes back less than that, frames are ignored until one has the counter of its slot's value with other readings. That takes up to a cycle, or up to two if frames are lost or the readings haven't changed. If frames always come once and in order, every one could simply be shown.
 - **Might a beacon start its cycle again when its counter wraps?** One whose slot is its counter modulo 3 does, and README.md's format rules that out. Its frames are still shown, and nothing greys while they all arrive. But a slot is expected one full cycle after its last frame, so a value that's missed across the wrap greys less than a cycle early or late. To be exact in a silence too, the channel file would have to say which kind of beacon it is.
 - **Can a channel be in several slots of the cycle?** Here it's in exactly one.
 - **May a value be rounded at all?** Here it never is: scale and offset count in steps of the channel's resolution, so the result is exact.
@@ -12,7 +13,7 @@
 2. A value goes grey exactly when two of its slots have passed without a good frame carrying it, even as the counter wraps to zero.
 3. A grey value stays grey until a good frame carries it again, however long the satellite was away.
 4. A value is my raw reading with its scale and offset applied, and no digit of its resolution is lost.
-5. A reading only ever shows under its own channel, and a late frame never replaces a newer value.
+5. A reading only ever shows under its own channel, and a frame that's less than two cycles late never replaces a newer value.
 6. When I quit, the demodulator stops and I get my terminal back.
 
 ## Other rules

@@ -56,12 +56,13 @@ From a line to the values:
 Greying:
 - A value is overdue once two full cycles have passed since its frame, by the counter or, in a silence, by the clock. It isn't overdue before that, and neither waiting nor another slot's frame brings it back.
 - Over a whole run, a value is grey exactly when the beacon has since sent two frames for its slot, whichever frames are lost and however often the counter wraps. That's proved for frames that come in order and less than half a period late, with their slots turning evenly, and at the times when the next frame is awaited, in the half period after it's due.
-- A late or repeated frame never replaces a newer value, if it's within two cycles of the latest both by its counter and by the clock. Beyond that it can't be told from a restart.
+- A late or repeated frame never replaces a newer value, if it's within two cycles of the latest both by its counter and by the clock. Beyond that it can't be told from a restart. A repeat has to have the same readings.
 
 However the view ends, short of a crash, the program goes on to stop the demodulator. That it does stop is only tested.
 
 ## What's only tested
-- Cutting the demodulator's output into lines, and noting when each came.
+- Cutting the demodulator's output into lines, keeping its messages apart from its frames, and noting when each came.
+- That the clock for ages and greying counts time for which the computer is asleep. That's tested on a simulated sleep.
 - That the checksum is the same as zlib's.
 - Reading the channel file, though a resolution's digits and places are proved to be those of its text.
 - The search and the screen: that each row has its own channel's value, age and grey, and that a value with no room ends in "…".
