@@ -1,4 +1,4 @@
-import ./samples { channel_file, small_beacon }
+import ./samples { channel_file, limits_beacon, limits_file, small_beacon }
 
 fn problem_with(text: Str) -> Text {
   _ = Beacon.parse(text) catch e { return "{e}" }
@@ -35,4 +35,48 @@ test "a mistake in the file is refused, with where it is" {
 test "a file needs a slot and a channel" {
   expect problem_with(`{"frame_period_ms": 1, "cycle": []}`).contains("1 to 16,384 slots")
   expect problem_with(`{"frame_period_ms": 1, "cycle": [[], []]}`) == "it has no channels"
+}
+
+test "a limit keeps every digit that the file gives it" {
+  low = each("8.4", "8.40", "0", "-0.45", "0.12345678901234567", "-999999999999999999")
+  beacon = Beacon.parse(limits_file.replace("6.8", each(low, " {low}\n")))
+  expect beacon.cycle[0][0].low?.value.text() == low
+}
+
+test "a limit in any other form is refused" {
+  low = each("1e-3", "1.0E0", "true", "null", `"6.8"`, "[6.8]")
+  problem = problem_with(limits_file.replace("6.8", low))
+  expect problem.contains("cycle[0][0].low") and problem.contains("must be a decimal number")
+}
+
+test "so is one with 19 digits, counting its zeros" {
+  low = each("0.123456789012345678", "6.800000000000000000", "-1000000000000000000")
+  expect problem_with(limits_file.replace("6.8", low)).contains("at most 18 digits")
+}
+
+test "so is a number that JSON doesn't allow" {
+  low = each("6.", ".5", "+6", "06")
+  expect problem_with(limits_file.replace("6.8", low)).contains("syntax error at line 3")
+}
+
+test "a low above the high is refused, with the channel's name" {
+  low = each("8.5", "9", "8.40000000000000001")
+  expect problem_with(limits_file.replace("6.8", low))
+    == "the low of battery_voltage is above its high"
+}
+
+test "a value that equals a limit is within it" {
+  (position, raw, sides) = each(
+    (0, 3399, "LOW"),
+    (0, 3400, ""),
+    (0, 4200, ""),
+    (0, 4201, "HIGH"),
+    (1, 79, "LOW"),
+    (1, 80, ""),
+    (1, 170, ""),
+    (1, 171, "HIGH"),
+  )
+  channel = limits_beacon().cycle[0][position]
+  outside = Side.all.filter(side => channel.is_outside(side, channel.value(raw)))
+  expect outside.map(side => side.word).join(" ") == sides
 }

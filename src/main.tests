@@ -5,7 +5,7 @@ import sockets { FakeSignals }
 import system { FakeDisk, FakeEnv, FakeLog, FakeStdin, FakeStdout }
 import unix { FakeProcess, FakeTerminal }
 import extra/tui
-import ./samples { channel_file, frame_line, with_checksum }
+import ./samples { channel_file, frame_line, limits_file, with_checksum }
 
 const ctrl_q = "\x11"
 
@@ -186,4 +186,21 @@ test "a bad channel file is reported before the screen is taken" {
   Fs.files["beacon.json"] = copy channel_file.replace("0.001", "-1").bytes
   expect main() == 2 and Stdout.out.is_empty()
   expect Log.lines.any(line => line.contains("cycle[0][0].resolution"))
+}
+
+test "a bad limit makes a bad channel file" {
+  (low, message) = each(
+    ("8.5", "battery_voltage"),
+    ("1e-3", "cycle[0][0].low"),
+    ("true", "cycle[0][0].low"),
+    ("0.123456789012345678", "cycle[0][0].low"),
+  )
+  Fs.files["beacon.json"] = limits_file.replace("6.8", low).into_bytes()
+  expect main() == 2 and Stdout.out.is_empty() and Log.lines.any(line => line.contains(message))
+}
+
+test "a low may equal the high, or have 18 digits" {
+  low = each("8.4", "0.12345678901234567")
+  Fs.files["beacon.json"] = limits_file.replace("6.8", low).into_bytes()
+  expect screen_at(1s, Script { steps: [:sleep(1h)] }).contains("Waiting for a frame")
 }

@@ -17,6 +17,21 @@ pub fn small_beacon() -> Beacon {
   Beacon.parse(channel_file) catch _ { panic("the sample is valid") }
 }
 
+// The voltage is twice its raw reading in mV, and a raw 80 is 0.0 °C, with 0.5 °C for each step.
+pub const limits_file = """
+  \{"frame_period_ms": 60000, "cycle": [
+    [\{"name": "battery_voltage", "unit": "V", "scale": 2, "offset": 0, "resolution": 0.001,
+      "low": 6.8, "high": 8.4},
+     \{"name": "battery_temp", "unit": "°C", "scale": 5, "offset": -400, "resolution": 0.1,
+      "low": -0.45, "high": 45}],
+    [\{"name": "boot_count", "scale": 1, "offset": 0, "resolution": 1}]
+  ]}
+  """
+
+pub fn limits_beacon() -> Beacon {
+  Beacon.parse(limits_file) catch _ { panic("the sample is valid") }
+}
+
 // Each slot has two channels, whose values are their raw readings.
 pub fn plain_beacon(slot_count: Size, frame_period_ms: PeriodMs) -> Beacon {
   resolution = Resolution { digits: 1, places: 0 }

@@ -1,4 +1,6 @@
-// Turns a raw reading into the value that's displayed, without rounding.
+// Turns a raw reading into the value that's displayed, without rounding, and compares it with
+// limits.
+import json
 
 type ResolutionDigits = Int where 1 <= it <= 999_999_999
 
@@ -75,4 +77,55 @@ pub fn convert(raw: Int, scale: i32, offset: Int, resolution: Resolution) -> Val
 
   steps = i128(raw) * scale + offset
   Value { digits: steps * resolution.digits, places: resolution.places }
+}
+
+// Returns whether this is the smaller number, whatever places each has.
+pub fn Value.is_below(self, other: Value) -> Bool {
+  claim result == (@digits * ten_to(other.places) < other.digits * ten_to(@places))
+
+  // Giving one more places could overflow, so the other is divided.
+  if @places >= other.places {
+    without_places(@digits, @places - other.places) < other.digits
+  } else {
+    @digits <= without_places(other.digits - 1, other.places - @places)
+  }
+}
+
+spec fn ten_to(power: Int) -> Int {
+  claim result >= 1
+
+  if power <= 0 { 1 } else { 10 * ten_to(power - 1) }
+}
+
+// Drops the last `count` digits, rounding down.
+fn without_places(digits: i128, count: Size) -> i128 {
+  claim result * ten_to(count) <= digits < (result + 1) * ten_to(count)
+
+  var kept = digits
+  for _ in 0..count { kept = kept.floor_div(10) }
+  kept
+}
+
+const max_limit_digits = 18
+
+// One end of a channel's safe range, in its displayed unit.
+pub data Limit { value: Value }
+
+// It's read from the file's own text, since a float would round it.
+pub Limit is StandIn {
+  rejection = "must be a decimal number of at most 18 digits, with no exponent"
+
+  fn stand_in(self) -> json.RawJson {
+    json.RawJson.read_json(@value.text()) else panic("a value's text is a JSON number")
+  }
+
+  fn from_stand_in(take written: json.RawJson) -> Limit? { Limit.read(written.text()) }
+}
+
+fn Limit.read(text: Str) -> Limit? {
+  (whole, after_point) = text.cut('.')
+  fraction = after_point else ""
+  digits = "{whole}{fraction}"
+  if digits.trim_prefix("-").size > max_limit_digits { return none }
+  Limit { value: Value { digits: try digits.to_int(), places: fraction.size } }
 }

@@ -33,3 +33,29 @@ test "the text of a value has its exact digits and places" (digits: Int, places:
   expect (fraction else "").size == places and not whole.trim_prefix("-").is_empty()
   expect text.replace(".", "").to_int() == digits
 }
+
+test "values compare exactly, whatever places each has" (digits: Int, places: u8, extra: u8) {
+  // The two are equal, or differ by one in the last place.
+  more = Int(extra % 19)
+  short = Value { digits, places }
+  step = each(-1, 0, 1)
+  long = Value { digits: i128(digits) * Int(10).pow(more) + step, places: Int(places) + more }
+  expect short.is_below(long) == (step > 0) and long.is_below(short) == (step < 0)
+}
+
+test "the largest and smallest values compare without overflow" {
+  huge = convert(Int.max_value(), i32.max_value(), 0, Resolution { digits: 999_999_999, places: 0 })
+  tiny = Value { digits: 1, places: 500 }
+  ascending = [
+    Value { ..huge, digits: -huge.digits },
+    Value { digits: -1, places: 17 },
+    Value { ..tiny, digits: -1 },
+    Value { digits: 0, places: 3 },
+    tiny,
+    Value { digits: 1, places: 17 },
+    Value { digits: 999_999_999_999_999_999, places: 0 },
+    huge,
+  ]
+  (first, second) = (each(0..8), each(0..8))
+  expect ascending[first].is_below(ascending[second]) == (first < second)
+}
