@@ -79,10 +79,16 @@ pub fn Beacon.channel(self, id: ChannelId) -> read Channel { @cycle[id.slot][id.
 
 pub fn Channel.value(self, raw: Int) -> Value { units.convert(raw, @scale, @offset, @resolution) }
 
+pub fn Channel.has_limits(self) -> Bool { @low is not none or @high is not none }
+
 // A value that equals a limit is within it.
 pub fn Channel.is_outside(self, side: Side, value: Value) -> Bool {
   match side {
     :low => @low is some(low) and value.is_below(low.value)
     :high => @high is some(high) and high.value.is_below(value)
   }
+}
+
+pub fn Channel.side_outside(self, value: Value) -> Side? {
+  if @is_outside(:low, value) { :low } else if @is_outside(:high, value) { :high } else { none }
 }

@@ -1,7 +1,7 @@
 // All that the ground station has heard. Lines from the demodulator go in, and the values to
 // display come out.
 import exec { ExitStatus }
-import ./beacon { Beacon, ChannelId }
+import ./beacon { Beacon, ChannelId, Side }
 import ./frames { Frame }
 import ./telemetry { Telemetry }
 import ./units { Value }
@@ -38,8 +38,8 @@ pub type Station {
   // Only a line of output is counted.
   claim every method except [hear, hear_overlong_line] { @counts == old @counts }
 
-// What's displayed for one channel.
-pub data Reading { value: Value, age: Duration, is_overdue: Bool }
+// What's displayed for one channel. `outside` is the limit that its value is outside, if any.
+pub data Reading { value: Value, age: Duration, is_overdue: Bool, outside: Side? = none }
 
 pub fn Station.new(beacon: Beacon) -> Station {
   claim result.beacon == beacon and result.telemetry == Telemetry.new(beacon)
@@ -152,10 +152,21 @@ pub fn Station.reading(self, id: ChannelId, now: MonotonicTime) -> Reading? {
     shown.age == now - held.arrival.time
   }
 
+  // It's marked exactly when it's outside a limit, overdue or not.
+  claim if result is some(shown) {
+    spec channel = @beacon.cycle[id.slot][id.position]
+    match shown.outside {
+      some(side) => channel.is_outside(side, shown.value)
+      none => every side: Side { not channel.is_outside(side, shown.value) }
+    }
+  }
+
   sample = try @telemetry.samples[id.slot]
+  value = @beacon.channel(id).value(sample.readings[id.position])
   Reading {
-    value: @beacon.channel(id).value(sample.readings[id.position]),
+    value,
     age: now - sample.arrival.time,
     is_overdue: @telemetry.is_overdue(id.slot, now),
+    outside: @beacon.channel(id).side_outside(value),
   }
 }

@@ -9,6 +9,7 @@ import ./station { Reading, Station }
 const matched_letter = Style { color: :yellow, bold: true }
 const hint = Style { dim: true }
 const warning = Style { color: :red, bold: true }
+const red = Style { color: :red }
 const grey = Style { color: :numbered(244) }
 
 // A list without the focus shows no selection, whose bold would make a grey row look live.
@@ -24,6 +25,7 @@ table Column | title: Str | align: ui.Align {
   channel    | "Channel"  | :left
   value      | "Value"    | :right
   unit       | ""         | :left
+  limit      | ""         | :left
   age        | "Age"      | :right
   state      | ""         | :left
 }
@@ -143,9 +145,12 @@ fn watch_list(edit picker: Picker, station: Station, now: MonotonicTime) {
     return ui.text("Type part of a channel's name, and press Enter to watch it.", style: hint)
   }
 
+  // The column for LOW and HIGH takes no room unless it could be needed.
+  has_limits = picker.watched.any(id => station.beacon.channel(id).has_limits())
+  columns = Column.all.filter(column => column != :limit or has_limits)
   picker.selected_watched = ui.table_list(
     "watched",
-    Column.all.map(column => ui.TableColumn {
+    columns.map(column => ui.TableColumn {
       title: column.title,
       width: column_width(column, picker, station, now),
       align: column.align,
@@ -154,7 +159,7 @@ fn watch_list(edit picker: Picker, station: Station, now: MonotonicTime) {
     picker.selected_watched,
     (row, column) => {
       id = picker.watched[row]
-      watch_cell(Column.all[column], station.beacon.channel(id), station.reading(id, now))
+      watch_cell(columns[column], station.beacon.channel(id), station.reading(id, now))
     },
   )
 
@@ -186,6 +191,7 @@ fn column_width(column: Column, picker: Picker, station: Station, now: Monotonic
       :fixed(widest)
     }
     :unit => :fit
+    :limit => :fixed("HIGH".size)
     :age => :fixed("59m59s".size)
     :state => :fixed("overdue".size)
   }
@@ -198,11 +204,13 @@ fn watch_cell(column: Column, channel: Channel, reading: Reading?) {
     :channel => channel.name
     :value => if reading is some(heard) { heard.value.text() } else { "-" }
     :unit => channel.unit
+    :limit => if reading?.outside is some(side) { side.word } else { "" }
     :age => if reading is some(heard) { age_text(heard.age) } else { "" }
     :state => if reading is none { "waiting" } else if is_overdue { "overdue" } else { "" }
   }
 
-  ui.label(text, style: if is_overdue { grey } else { Style {} }, align: column.align)
+  style = if is_overdue { grey } else if reading?.outside is not none { red } else { Style {} }
+  ui.label(text, style, align: column.align)
 }
 
 fn age_text(age: Duration) -> Text {

@@ -1,6 +1,6 @@
 // A Session runs the view with no terminal.
 import extra/tui { Frame }
-import ./samples { at, frame_line, small_beacon }
+import ./samples { at, frame_line, limits_beacon, small_beacon }
 
 const down = "\x1b[B"
 const up = "\x1b[A"
@@ -9,8 +9,9 @@ const escape = "\x1b"
 
 type Screen { session: ui.Session, picker: Picker, station: Station, elapsed: Duration = 0s }
 
-fn Screen.new(size: (Int, Int) = (80, 24)) -> Screen {
-  beacon = small_beacon()
+fn Screen.new(size: (Int, Int) = (80, 24)) -> Screen { Screen.of(small_beacon(), size) }
+
+fn Screen.of(beacon: Beacon, size: (Int, Int) = (80, 24)) -> Screen {
   Screen {
     session: ui.Session.new(size, theme),
     picker: Picker.new(beacon),
@@ -37,10 +38,12 @@ fn Screen.watch_row(edit self, row: Size) -> Text {
   panel.replace("│", "").words().list().join(" ")
 }
 
-fn Screen.grey_words(edit self) -> List<Text> {
-  runs = @render().runs().flat_map(row => row.filter(run => run.style.color == grey.color))
+fn Screen.words_in(edit self, style: Style) -> List<Text> {
+  runs = @render().runs().flat_map(row => row.filter(run => run.style.color == style.color))
   runs.flat_map(run => run.text.words().map(word => copy word))
 }
+
+fn Screen.grey_words(edit self) -> List<Text> { @words_in(grey) }
 
 fn watched_after(keys: Str) -> List<Text> {
   var screen = Screen.new()
@@ -110,6 +113,22 @@ test "only an overdue row is grey, until its next good frame" {
   screen.elapsed = 9s
   screen.hear(frame_line(8, 0, [3700, 2000]))
   expect screen.grey_words().is_empty()
+}
+
+test "a row that's outside a limit is red and says which, and keeps the word once it's grey" {
+  var screen = Screen.of(limits_beacon())
+  _ = screen.press("volt\rtemp\r")
+  (raw, row) = each((3300, "6.600 V LOW"), (4201, "8.402 V HIGH"))
+  screen.hear(frame_line(10, 0, [raw, 170]))
+  expect screen.words_in(red).join(" ").contains("battery_voltage {row} 0s")
+  expect screen.watch_row(1) == "battery_temp 45.0 °C 0s" and not screen.words_in(red).has("45.0")
+
+  screen.hear(frame_line(15, 1, [7]))
+  expect screen.grey_words().join(" ").starts_with("battery_voltage {row} 0s overdue")
+
+  screen.hear(frame_line(16, 0, [3400, 170]))
+  expect screen.watch_row(0) == "battery_voltage 6.800 V 0s"
+  expect not screen.words_in(red).has("battery_voltage")
 }
 
 test "a long value keeps its digits on a narrow screen" {
