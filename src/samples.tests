@@ -2,7 +2,7 @@
 // counter's range.
 import crc
 import ./beacon { Beacon, Channel, PeriodMs }
-import ./units { Resolution }
+import ./units { Limit, Resolution, Value }
 
 pub const channel_file = """
   \{"frame_period_ms": 1000, "cycle": [
@@ -30,6 +30,24 @@ pub const limits_file = """
 
 pub fn limits_beacon() -> Beacon {
   Beacon.parse(limits_file) catch _ { panic("the sample is valid") }
+}
+
+pub const long_name_endings: List<Text> = [
+  "plus_x", "plus_y", "plus_z", "minus_x", "minus_y", "minus_z",
+]
+
+// One slot has six channels whose names differ only at the end. A raw 1300 is above their high.
+pub fn long_names_beacon() -> Beacon {
+  channels = long_name_endings.map(ending => Channel {
+    name: "eps_solar_panel_temperature_{ending}",
+    unit: "°C",
+    scale: 1,
+    offset: 0,
+    resolution: Resolution { digits: 625, places: 4 },
+    high: Limit { value: Value { digits: 80, places: 0 } },
+  })
+
+  Beacon { frame_period_ms: 60_000, cycle: [channels] }
 }
 
 // Each slot has two channels, whose values are their raw readings.

@@ -1,4 +1,5 @@
 // What the screen shows, and what each key does.
+import unicode
 import extra/fuzzy
 import extra/term_ui as ui
 import extra/tui { Run, Style }
@@ -121,24 +122,60 @@ fn channel_search(edit picker: Picker, beacon: Beacon) {
     takes_focus: false,
     row => {
       id = picker.matches[row]
-      mark = Run { text: if picker.watched.has(id) { "✓ " } else { "  " } }
-      ui.styled_text([mark] + highlighted(beacon.channel(id).name, picker.query), wraps: false)
+      ui.row(() => {
+        ui.label(if picker.watched.has(id) { "✓ " } else { "  " })
+        name_label(highlighted(beacon.channel(id).name, picker.query))
+      })
     },
   )
 }
 
-// Returns the name, with the letters that the query matched picked out.
+// Returns a run for each letter of the name, with those that the query matched picked out.
 fn highlighted(name: Str, query: Str) -> List<Run> {
   matched_offsets = fuzzy.query(query).match_offsets(name)
-  var runs = List<Run>(), offset = 0
-  for char in name.chars {
-    style = if matched_offsets.has(offset) { matched_letter } else { Style {} }
-    runs.push(Run { text: "{char}", style })
-    offset += char.utf8_size()
+  var runs = letters(name), offset = 0
+  for edit run in runs {
+    end = offset + run.text.size
+    if matched_offsets.any(matched => offset <= matched < end) { run.style = matched_letter }
+    offset = end
   }
 
   runs
 }
+
+fn letters(name: Str, style: Style = Style {}) -> List<Run> {
+  unicode.graphemes(name).map(letter => Run { text: letter, style })
+}
+
+// Takes a run for each letter.
+fn name_label(name: [Run]) {
+  ui.with_size(
+    :fill,
+    :fixed(1),
+    (columns, _) => ui.styled_text(fitted(name, columns), wraps: false),
+  )
+}
+
+// A name that doesn't fit loses its middle, since long names often differ only at the end.
+fn fitted(name: [Run], columns: Size) -> List<Run> {
+  if name.sum(letter_width) <= columns { return name }
+  room = columns - 1
+  start = name[..count_that_fit(name, room / 2)]
+  end = name.last_items(count_that_fit(name.reversed(), room - start.sum(letter_width)))
+  start + [Run { text: "…", style: name[start.size].style }] + end
+}
+
+fn count_that_fit(name: [Run], columns: Int) -> Size {
+  var used = 0
+  for count, letter in name {
+    used += letter_width(letter)
+    if used > columns { return count }
+  }
+
+  name.size
+}
+
+fn letter_width(letter: Run) -> Int { tui.display_width(letter.text) }
 
 fn watch_list(edit picker: Picker, station: Station, now: MonotonicTime) {
   if picker.watched.is_empty() {
@@ -200,8 +237,9 @@ fn column_width(column: Column, picker: Picker, station: Station, now: Monotonic
 // An overdue row also says so in words, for a terminal with no colors.
 fn watch_cell(column: Column, channel: Channel, reading: Reading?) {
   is_overdue = reading?.is_overdue == true
+  style = if is_overdue { grey } else if reading?.outside is not none { red } else { Style {} }
   text: Text = match column {
-    :channel => channel.name
+    :channel => return name_label(letters(channel.name, style))
     :value => if reading is some(heard) { heard.value.text() } else { "-" }
     :unit => channel.unit
     :limit => if reading?.outside is some(side) { side.word } else { "" }
@@ -209,7 +247,6 @@ fn watch_cell(column: Column, channel: Channel, reading: Reading?) {
     :state => if reading is none { "waiting" } else if is_overdue { "overdue" } else { "" }
   }
 
-  style = if is_overdue { grey } else if reading?.outside is not none { red } else { Style {} }
   ui.label(text, style, align: column.align)
 }
 

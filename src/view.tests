@@ -1,6 +1,8 @@
 // A Session runs the view with no terminal.
 import extra/tui { Frame }
-import ./samples { at, frame_line, limits_beacon, small_beacon }
+import ./samples {
+  at, frame_line, limits_beacon, long_name_endings, long_names_beacon, small_beacon,
+}
 
 const down = "\x1b[B"
 const up = "\x1b[A"
@@ -86,6 +88,30 @@ test "typing in the watch list starts a search" {
 test "the matched letters are picked out" {
   runs = highlighted("°C_panel", "cp").filter(run => run.style == matched_letter)
   expect runs.map(run => run.text) == ["C", "p"]
+}
+
+test "a name that doesn't fit loses its middle, and never half of a letter" {
+  (name, columns, shown) = each(
+    ("panel_temp", 10, "panel_temp"),
+    ("panel_temp", 9, "pane…temp"),
+    ("panel_temp", 8, "pan…temp"),
+    ("panel_temp", 2, "…p"),
+    ("panel_temp", 1, "…"),
+    ("太陽電池温度", 8, "太…温度"),
+    ("e\u{301}e\u{301}xe\u{301}", 3, "e\u{301}…e\u{301}"),
+  )
+  expect fitted(letters(name), columns).map(run => run.text).join("") == shown
+}
+
+test "long names can be told apart in the search and in the watch list" {
+  var screen = Screen.of(long_names_beacon())
+  screen.hear(frame_line(0, 0, List.filled(6, 1300)))
+  lines = screen.press("\r".repeat(6)).text().lines()
+  for row, ending in long_name_endings {
+    expect lines[4 + row].starts_with("│✓ eps_solar…") and lines[4 + row].contains("{ending} ││")
+    expect screen.watch_row(row).starts_with("eps_solar")
+    expect screen.watch_row(row).ends_with("{ending} 81.2500 °C HIGH 0s")
+  }
 }
 
 test "a watched channel shows its value, its unit and its age" {
