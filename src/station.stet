@@ -1,6 +1,7 @@
-// All that the ground station has heard. Lines from the demodulator go in, and the values to
-// display come out.
+// All that the ground station has heard. Lines from the demodulator go in, and the values and
+// alarms to display come out.
 import exec { ExitStatus }
+import ./alarms { Alarms, LimitId }
 import ./beacon { Beacon, ChannelId, Side }
 import ./frames { Frame }
 import ./telemetry { Telemetry }
@@ -18,6 +19,7 @@ type Message = Text where it.size <= max_message_bytes
 pub type Station {
   pub readonly beacon: Frozen<Beacon>,
   pub readonly telemetry: Telemetry,
+  pub readonly alarms: Alarms = Alarms.new(),
   pub readonly counts: Counts = Counts {},
   // The demodulator's latest line on standard error, and how it ended, if it has.
   pub readonly message: Message = "",
@@ -118,6 +120,15 @@ pub fn Station.hear(edit self, line: [u8], now: MonotonicTime) {
 
   @counts.good += 1
   @telemetry.receive(frame, now)
+  present = @telemetry.samples[frame.slot] else panic("the slot has just been heard")
+  @alarms.check_frame(frame.slot, @beacon.cycle[frame.slot], frame.readings, present.readings, now)
+}
+
+pub fn Station.mark_seen(edit self, id: LimitId) {
+  // A channel that hasn't been heard has no alarm.
+  sample = @telemetry.samples[id.channel.slot] else return
+  channel = @beacon.channel(id.channel)
+  @alarms.mark_seen(id, channel, channel.value(sample.readings[id.channel.position]))
 }
 
 pub fn Station.hear_overlong_line(edit self) {

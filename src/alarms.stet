@@ -1,0 +1,92 @@
+// The alarms that readings outside their limits have raised, and that haven't ended yet.
+import ./beacon { Channel, ChannelId, Side }
+import ./units { Value }
+
+// One limit of one channel, which has at most one alarm.
+pub data LimitId { channel: ChannelId, side: Side }
+
+pub data Alarm {
+  // Alarms are numbered as they're raised, so this tells one from a later one for the same limit.
+  serial: Int,
+  raised: MonotonicTime,
+  worst: Value,
+  is_seen: Bool = false,
+}
+
+pub type Alarms {
+  // The oldest comes first.
+  pub readonly listed: Map<LimitId, Alarm> = Map(),
+  pub readonly raised_count: Int = 0,
+}
+
+pub fn Alarms.new() -> Alarms { Alarms {} }
+
+// Checks a frame's readings against the limits of its slot's channels. `present` has the readings
+// that the slot now shows, which are others if the frame came late.
+pub fn Alarms.check_frame(
+  edit self,
+  slot: Size,
+  channels: [Channel],
+  readings: [Int],
+  present: [Int],
+  now: MonotonicTime,
+) {
+  require readings.size == channels.size, present.size == channels.size
+
+  // The newest alarm is shown first, so this leaves a frame's alarms in the channel file's order.
+  for position, channel in reverse channels {
+    if not channel.has_limits() { continue }
+    id = ChannelId { slot, position }
+    (value, shown) = (channel.value(readings[position]), channel.value(present[position]))
+    @check_limit(LimitId { channel: id, side: :low }, channel, value, shown, now)
+    @check_limit(LimitId { channel: id, side: :high }, channel, value, shown, now)
+  }
+}
+
+fn Alarms.check_limit(
+  edit self,
+  id: LimitId,
+  channel: Channel,
+  value: Value,
+  present: Value,
+  now: MonotonicTime,
+) {
+  @end_if_over(id, channel, present)
+  if not channel.is_outside(id.side, value) { return }
+  if edit @listed.get(id) is some(alarm) {
+    if is_worse(id.side, value, alarm.worst) { alarm.worst = value }
+  } else {
+    @listed[id] = Alarm { serial: @raised_count, raised: now, worst: value }
+    @raised_count += 1
+  }
+}
+
+pub fn Alarms.mark_seen(edit self, id: LimitId, channel: Channel, present: Value) {
+  if edit @listed.get(id) is some(alarm) { alarm.is_seen = true }
+  @end_if_over(id, channel, present)
+}
+
+fn Alarms.end_if_over(edit self, id: LimitId, channel: Channel, present: Value) {
+  if @listed.get(id)?.is_seen == true and not channel.is_outside(id.side, present) {
+    // This keeps the order. It visits every alarm, but only once for each that was marked as seen.
+    @listed.retain((other, _) => other != id)
+  }
+}
+
+// Takes two values of one channel, which have the same places.
+fn is_worse(side: Side, value: Value, than: Value) -> Bool {
+  match side {
+    :low => value.digits < than.digits
+    :high => value.digits > than.digits
+  }
+}
+
+// Returns the alarm in a row of the list, whose first row has the newest.
+pub fn Alarms.in_row(self, row: Size) -> (LimitId, Alarm) {
+  require row < @listed.size
+
+  position = @listed.size - 1 - row
+  (@listed.key_at(position), @listed.value_at(position))
+}
+
+pub fn Alarms.new_count(self) -> Int { @listed.count((_, alarm) => not alarm.is_seen) }
