@@ -66,6 +66,46 @@ test "a late frame raises an alarm, but can't end one" {
   expect rows(station) == ["battery_voltage LOW 6.000 seen"]
 }
 
+test "a repeat doesn't raise an alarm again, whether or not its value was ever shown" {
+  var station = after(each("12,0,3000,130 14,0,3700,130", "14,0,3700,130 12,0,3000,130"))
+  mark_row(edit station, 0)
+  hear(edit station, "12,0,3000,130 15,1,7 12,0,3000,130")
+  expect rows(station).is_empty() and station.alarms.raised_count == 1
+}
+
+test "nor does one across the counter's wrap" {
+  var station = after("65534,0,3000,130 0,0,3700,130 1,1,7")
+  mark_row(edit station, 0)
+  hear(edit station, "65534,0,3000,130")
+  expect rows(station).is_empty()
+}
+
+test "a late frame with a known counter and other readings counts, once" {
+  var station = after("12,0,3000,130 14,0,3700,130")
+  mark_row(edit station, 0)
+  hear(edit station, "12,0,3100,130")
+  expect rows(station) == ["battery_voltage LOW 6.200 new"]
+  mark_row(edit station, 0)
+  hear(edit station, "12,0,3000,130 12,0,3100,130")
+  expect rows(station).is_empty()
+}
+
+test "the same counter and readings count again after two cycles, or a restart" {
+  var station = after("12,0,3000,130 14,0,3700,130")
+  mark_row(edit station, 0)
+  (frames, time) = each(("16,0,3700,130", 0s), ("", 270s), ("14,0,3701,130", 0s))
+  hear(edit station, "{frames} 12,0,3000,130", time)
+  expect rows(station) == ["battery_voltage LOW 6.000 new"]
+}
+
+test "another slot's frame is never a repeat" {
+  var beacon = limits_beacon()
+  beacon.cycle[1] = beacon.cycle[0].map(channel => Channel { ..channel, name: "{channel.name}_2" })
+  var station = Station.new(beacon)
+  hear(edit station, "12,0,3000,130 12,1,3000,130")
+  expect rows(station) == ["battery_voltage_2 LOW 6.000 new", "battery_voltage LOW 6.000 new"]
+}
+
 test "a damaged frame, or one that doesn't fit, never raises, changes or ends an alarm" {
   var station = after("10,0,3300,130")
   mark_row(edit station, 0)

@@ -77,6 +77,15 @@ pub fn Beacon.channel_ids(self) -> List<ChannelId> {
 
 pub fn Beacon.channel(self, id: ChannelId) -> read Channel { @cycle[id.slot][id.position] }
 
+// Returns whether any of a slot's readings is outside its channel's limits.
+pub fn Beacon.is_alarming(self, slot: Size, readings: [Int]) -> Bool {
+  for position, channel in @cycle[slot] {
+    if channel.side_outside(channel.value(readings[position])) is not none { return true }
+  }
+
+  false
+}
+
 pub fn Channel.value(self, raw: Int) -> Value { units.convert(raw, @scale, @offset, @resolution) }
 
 pub fn Channel.has_limits(self) -> Bool { @low is not none or @high is not none }

@@ -4,6 +4,7 @@ import exec { ExitStatus }
 import ./alarms { Alarms, LimitId }
 import ./beacon { Beacon, ChannelId, Side }
 import ./frames { Frame }
+import ./recent { RecentFrames }
 import ./telemetry { Telemetry }
 import ./units { Value }
 
@@ -20,6 +21,8 @@ pub type Station {
   pub readonly beacon: Frozen<Beacon>,
   pub readonly telemetry: Telemetry,
   pub readonly alarms: Alarms = Alarms.new(),
+  // The frames that had a reading outside its limits. It's frozen so that a snapshot can share it.
+  alarming_frames: Frozen<RecentFrames>,
   pub readonly counts: Counts = Counts {},
   // The demodulator's latest line on standard error, and how it ended, if it has.
   pub readonly message: Message = "",
@@ -46,7 +49,11 @@ pub data Reading { value: Value, age: Duration, is_overdue: Bool, outside: Side?
 pub fn Station.new(beacon: Beacon) -> Station {
   claim result.beacon == beacon and result.telemetry == Telemetry.new(beacon)
 
-  Station { beacon: Frozen.of(beacon), telemetry: Telemetry.new(beacon) }
+  Station {
+    beacon: Frozen.of(beacon),
+    telemetry: Telemetry.new(beacon),
+    alarming_frames: Frozen.of(RecentFrames.new(2 * beacon.cycle.size)),
+  }
 }
 
 spec fn Station.is_good(self, line: [u8], frame: Frame) -> Bool {
@@ -119,7 +126,14 @@ pub fn Station.hear(edit self, line: [u8], now: MonotonicTime) {
   }
 
   @counts.good += 1
+  number = @telemetry.number_for(frame, now)
   @telemetry.receive(frame, now)
+
+  // A repeat doesn't count again. One that's within its limits would change nothing anyway.
+  if @beacon.is_alarming(frame.slot, frame.readings) {
+    if not @alarming_frames.edit_value(heard => heard.add(number, frame)) { return }
+  }
+
   present = @telemetry.samples[frame.slot] else panic("the slot has just been heard")
   @alarms.check_frame(frame.slot, @beacon.cycle[frame.slot], frame.readings, present.readings, now)
 }

@@ -165,7 +165,7 @@ fn Arrival.last_passed(self, now: MonotonicTime, period_ms: PeriodMs) -> Int {
 // Works out a frame's number from its counter. A counter that's less than two cycles behind is a
 // late or repeated frame, unless the beacon has been silent for two cycles or is seen to have
 // restarted. Any other is ahead.
-fn Telemetry.number_for(self, frame: Frame, now: MonotonicTime) -> Int {
+pub fn Telemetry.number_for(self, frame: Frame, now: MonotonicTime) -> Int {
   require frame.slot < @samples.size
   claim result.floor_mod(65_536) == frame.counter
 
