@@ -2,7 +2,7 @@
 // alarms to display come out.
 import exec { ExitStatus }
 import ./alarms { Alarms, LimitId }
-import ./beacon { Beacon, ChannelId, Side }
+import ./beacon { Beacon, Channel, ChannelId, Side }
 import ./frames { Frame }
 import ./recent { RecentFrames }
 import ./telemetry { Telemetry }
@@ -45,6 +45,16 @@ pub type Station {
 
 // What's displayed for one channel. `outside` is the limit that its value is outside, if any.
 pub data Reading { value: Value, age: Duration, is_overdue: Bool, outside: Side? = none }
+
+// What's displayed for one alarm. Its `age` is the time since it was raised.
+pub data AlarmRow {
+  channel: Channel,
+  side: Side,
+  worst: Value,
+  present: Reading,
+  age: Duration,
+  is_seen: Bool,
+}
 
 pub fn Station.new(beacon: Beacon) -> Station {
   claim result.beacon == beacon and result.telemetry == Telemetry.new(beacon)
@@ -193,5 +203,19 @@ pub fn Station.reading(self, id: ChannelId, now: MonotonicTime) -> Reading? {
     age: now - sample.arrival.time,
     is_overdue: @telemetry.is_overdue(id.slot, now),
     outside: @beacon.channel(id).side_outside(value),
+  }
+}
+
+pub fn Station.alarm_row(self, row: Size, now: MonotonicTime) -> AlarmRow {
+  require row < @alarms.listed.size
+
+  (id, alarm) = @alarms.in_row(row)
+  AlarmRow {
+    channel: @beacon.channel(id.channel),
+    side: id.side,
+    worst: alarm.worst,
+    present: @reading(id.channel, now) else panic("an alarm's channel has been heard"),
+    age: now - alarm.raised,
+    is_seen: alarm.is_seen,
   }
 }

@@ -1,11 +1,15 @@
 // What the screen shows, and what each key does.
+part alarm_list
+
 import unicode
 import extra/fuzzy
 import extra/term_ui as ui
 import extra/tui { Run, Style }
+import ./alarms { Alarms }
 import ./beacon { Beacon, Channel }
 import ./picker { Picker }
-import ./station { Reading, Station }
+import ./station { AlarmRow, Reading, Station }
+import ./units { Value }
 
 const matched_letter = Style { color: :yellow, bold: true }
 const hint = Style { dim: true }
@@ -34,11 +38,13 @@ table Column | title: Str | align: ui.Align {
 pub fn show(edit picker: Picker, station: Station, now: MonotonicTime) {
   _ = ui.every("redraw", redraw_interval)
   reception_line(station, now)
-  ui.with_size((columns, _) => {
+  ui.with_size((columns, rows) => {
     if columns >= min_side_by_side_columns {
       ui.row(height: :fill, () => panels(edit picker, station, now, :percent(30), :fill))
+      alarm_panel(station, now, columns, max_rows: rows / 2)
     } else {
-      panels(edit picker, station, now, :fill, :percent(40))
+      panels(edit picker, station, now, :fill, :fixed(rows * 40 / 100))
+      alarm_panel(station, now, columns, max_rows: rows / 3)
     }
   })
 
@@ -98,6 +104,7 @@ fn reception_line(station: Station, now: MonotonicTime) {
       ui.label("Waiting for a frame", width: :fill)
     }
 
+    alarm_count(station.alarms)
     ui.label("{counts.good} good")
     ui.label("{counts.bad_checksum} bad")
     if counts.misfit > 0 {
@@ -218,20 +225,20 @@ fn column_width(column: Column, picker: Picker, station: Station, now: Monotonic
   match column {
     :channel => :fill
     :value => {
-      var widest = column.title.size
-      for id in picker.watched {
-        if station.reading(id, now) is some(reading) {
-          widest = max(widest, reading.value.text().size)
-        }
-      }
-
-      :fixed(widest)
+      values = picker.watched.filter_map(id => station.reading(id, now)?.value)
+      :fixed(widest(column.title, values))
     }
     :unit => :fit
     :limit => :fixed("HIGH".size)
     :age => :fixed("59m59s".size)
     :state => :fixed("overdue".size)
   }
+}
+
+fn widest(title: Str, values: [Value]) -> Size {
+  var width = title.size
+  for value in values { width = max(width, value.text().size) }
+  width
 }
 
 // An overdue row also says so in words, for a terminal with no colors.

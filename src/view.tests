@@ -1,7 +1,7 @@
 // A Session runs the view with no terminal.
 import extra/tui { Frame }
 import ./samples {
-  at, frame_line, limits_beacon, long_name_endings, long_names_beacon, small_beacon,
+  at, frame_line, limits_beacon, long_name_endings, long_names_beacon, small_beacon, with_checksum,
 }
 
 const down = "\x1b[B"
@@ -273,4 +273,86 @@ test "no keys watch a channel twice, on any size of screen" (
     _ = screen.render()
     expect Set.of(screen.picker.watched).size == screen.picker.watched.size
   }
+}
+
+// Each frame is written without its checksum, and spaces separate them.
+fn Screen.hear_all(edit self, frames: Str) {
+  for body in frames.words() { @hear(with_checksum(body)) }
+}
+
+fn Screen.top_line(edit self) -> Text { @render().text().lines()[0] }
+
+// Returns the words on each line of the Alarms panel, below its headings.
+fn Screen.alarm_rows(edit self) -> List<Text> {
+  panel = @render().text().cut_text("╭ Alarms ").1 else return []
+  rows = panel.lines()[2..].filter(line => line.starts_with("│"))
+  rows.map(row => row.replace("│", "").replace("┃", "").words().list().join(" "))
+}
+
+test "the panel and the count appear with the first alarm" {
+  var screen = Screen.of(limits_beacon())
+  screen.hear_all("0,0,3400,80 2,0,4200,170")
+  expect not screen.render().text().lower_ascii().contains("alarm")
+  screen.hear_all("4,0,3399,79")
+  expect screen.top_line().contains("2 alarms, 2 new")
+  expect screen.alarm_rows()
+    == ["battery_voltage LOW 6.798 6.798 V 0s new", "battery_temp LOW -0.5 -0.5 °C 0s new"]
+}
+
+test "an alarm's row has its worst value, the present one, and the time since it was raised" {
+  var screen = Screen.of(limits_beacon())
+  screen.elapsed = 5s
+  screen.hear_all("12,0,3300,130")
+  screen.elapsed = 70s
+  screen.hear_all("14,0,3250,130 16,0,3700,130")
+  expect screen.top_line().contains("1 alarm, 1 new")
+  expect screen.alarm_rows() == ["battery_voltage LOW 6.500 7.400 V 1m05s new"]
+
+  screen.elapsed = 340s
+  expect screen.alarm_rows() == ["battery_voltage LOW 6.500 7.400 V overdue 5m35s new"]
+  expect screen.grey_words() == ["7.400", "overdue"]
+}
+
+test "an alarm leaves the focus, the search and its cursor alone" {
+  var screen = Screen.of(limits_beacon(), (each(60, 80), 24))
+  _ = screen.press("bot\x1b[D")
+  screen.hear_all("10,0,3300,130")
+  _ = screen.press("o")
+  expect screen.picker.query == "boot" and screen.session.focused_name() == "search"
+}
+
+test "the count has room on the top line, whatever else is there" {
+  var screen = Screen.of(long_names_beacon())
+  screen.hear_all("65535,0,1300,1300,1300,1300,1300,1300 0,9")
+  screen.elapsed = 59m
+  expect screen.top_line().contains("6 alarms, 6 new  1 good  0 bad  1 don't fit the channel file")
+}
+
+test "long names can be told apart in the alarm list, beside whole values" {
+  var screen = Screen.of(long_names_beacon())
+  screen.hear(frame_line(0, 0, List.filled(6, 1300)))
+  (time, ending) = each((0s, "°C 0s new"), (1h, "°C overdue 1h00m new"))
+  screen.elapsed = time
+  rows = screen.alarm_rows()
+  expect rows.size == 6 and screen.top_line().contains("6 alarms, 6 new")
+  for row, name in long_name_endings {
+    expect rows[row].starts_with("eps_solar")
+    expect rows[row].ends_with("{name} HIGH 81.2500 81.2500 {ending}")
+  }
+}
+
+test "the largest values keep their digits in the alarm list, and the alarm keeps its name" {
+  var beacon = limits_beacon()
+  beacon.cycle[0][0].scale = each(2, 20, 200, 2000, 20_000, 200_000, i32.max_value())
+  var screen = Screen.of(beacon, (each(50, 80), 24))
+  screen.hear(frame_line(0, 0, [Int.min_value(), 130]))
+  screen.hear(frame_line(2, 0, [Int.min_value() + 1, 130]))
+  screen.elapsed = each(0s, 1h)
+  words = screen.alarm_rows().join(" ")
+  for raw in [Int.min_value(), Int.min_value() + 1] {
+    expect words.contains(" {beacon.cycle[0][0].value(raw).text()} ")
+  }
+
+  expect words.starts_with("b") and words.contains("ge LOW") and words.contains(" V")
+  expect words.contains("new") and words.contains("overdue") == (screen.elapsed == 1h)
 }
