@@ -19,29 +19,83 @@ const frame_columns = 2
 // If the values would leave less than this for the name, each alarm is spread over three lines.
 const min_name_columns = 4
 
-fn alarm_panel(station: Station, now: MonotonicTime, columns: Size, max_rows: Size) {
-  count = station.alarms.listed.size
-  if count == 0 { return }
+// Returns the alarm that the operator has just marked as seen, if any.
+fn alarm_panel(
+  edit picker: Picker,
+  station: Station,
+  now: MonotonicTime,
+  columns: Size,
+  max_rows: Size,
+) -> LimitId? {
+  alarms = station.alarms
 
-  nearby = List.filled_by(min(max_rows + 1, count), row => station.alarm_row(row, now))
+  // A key goes to the panel that was last shown, so one that has just emptied lasts for one more
+  // pass.
+  if alarms.listed.is_empty() and picker.selected_alarm is none { return none }
+  selected = follow_selection(edit picker, alarms)
+
+  // The selected row is always in view, so no others than these can be.
+  (first, end) = (max(selected - max_rows, 0), min(selected + max_rows + 1, alarms.listed.size))
+  nearby = List.filled_by(end - first, offset => station.alarm_row(first + offset, now))
   needed = frame_columns + AlarmColumn.all.sum(column => alarm_column_width(column, nearby) + 1)
   is_spread = needed > columns
-  headings = (if is_spread { AlarmColumn.all[..1] } else { AlarmColumn.all[..] }).map(
-    column => ui.TableColumn {
+  lines = if is_spread { 3 * alarms.listed.size } else { alarms.listed.size }
+
+  var seen: LimitId? = none
+  ui.panel("Alarms", :fill, :fixed(frame_rows + min(lines, max(max_rows - frame_rows, 1))), () => {
+    row = alarm_table(station, now, selected, nearby, is_spread)
+
+    // Each handler that's offered a key takes a pass, and the selection may move on in any of them.
+    // So this one comes first.
+    is_marked = ui.is_pressed(:enter)
+    keys_back_to_search(edit picker, station.beacon)
+    if alarms.listed.is_empty() { return }
+    (id, alarm) = alarms.in_row(row)
+
+    // If the selected alarm went just as Enter came, the next one mustn't be marked in its place.
+    if is_marked and picker.selected_alarm == alarm.serial { seen = id }
+
+    // A click moves the selection in one pass, and the focus only after the next.
+    has_just_moved = ui.has_changed("selected row", "{selected}") or row != selected
+    is_entered = ui.has_focus("alarms") or (row > 0 and has_just_moved)
+    picker.selected_alarm = if is_entered { alarm.serial } else { none }
+  })
+
+  seen
+}
+
+// Returns the row to select. If the list has emptied under the operator, it moves the focus too.
+fn follow_selection(edit picker: Picker, alarms: Alarms) -> Size {
+  serial = picker.selected_alarm else return 0
+  if alarms.row_for(serial) is some(row) { return row }
+  picker.selected_alarm = none
+  ui.focus("search")
+  0
+}
+
+// Returns the selected row.
+fn alarm_table(
+  station: Station,
+  now: MonotonicTime,
+  selected: Size,
+  nearby: [AlarmRow],
+  is_spread: Bool,
+) -> Size {
+  columns = AlarmColumn.all.filter(column => column == :channel or not is_spread)
+  ui.table_list(
+    "alarms",
+    columns.map(column => ui.TableColumn {
       title: column.title,
       width: if column == :channel { :fill } else { :fixed(alarm_column_width(column, nearby)) },
       align: column.align,
-    }
-  )
-
-  lines = if is_spread { 3 * count } else { count }
-  height = frame_rows + min(lines, max(max_rows - frame_rows, 1))
-  ui.panel("Alarms", :fill, :fixed(height), () => {
-    _ = ui.table_list("alarms", headings, count, 0, takes_focus: false, (row, column) => {
+    }),
+    station.alarms.listed.size,
+    selected,
+    (row, column) => {
       shown = station.alarm_row(row, now)
-      if is_spread { spread_alarm(shown) } else { alarm_cell(AlarmColumn.all[column], shown) }
-    })
-  })
+      if is_spread { spread_alarm(shown) } else { alarm_cell(columns[column], shown) }
+    },
+  )
 }
 
 // As in the watch list, the name gives way to the values.

@@ -17,6 +17,8 @@ pub type Alarms {
   // The oldest comes first.
   pub readonly listed: Map<LimitId, Alarm> = Map(),
   pub readonly raised_count: Int = 0,
+  // The list has been empty since any alarm with a lower serial than this was on it.
+  first_serial: Int = 0,
 }
 
 pub fn Alarms.new() -> Alarms { Alarms {} }
@@ -32,6 +34,8 @@ pub fn Alarms.check_frame(
   now: MonotonicTime,
 ) {
   require readings.size == channels.size, present.size == channels.size
+
+  if @listed.is_empty() { @first_serial = @raised_count }
 
   // The newest alarm is shown first, so this leaves a frame's alarms in the channel file's order.
   for position, channel in reverse channels {
@@ -87,6 +91,13 @@ pub fn Alarms.in_row(self, row: Size) -> (LimitId, Alarm) {
 
   position = @listed.size - 1 - row
   (@listed.key_at(position), @listed.value_at(position))
+}
+
+// Returns the row of the alarm with this serial. If that has gone, it's the row that was below it,
+// or else the last. It's none if the list has been empty since.
+pub fn Alarms.row_for(self, serial: Int) -> Size? {
+  if @listed.is_empty() or serial < @first_serial { return none }
+  min(@listed.count((_, alarm) => alarm.serial > serial), @listed.size - 1)
 }
 
 pub fn Alarms.new_count(self) -> Int { @listed.count((_, alarm) => not alarm.is_seen) }

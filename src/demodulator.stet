@@ -13,6 +13,8 @@ pub shared port LiveStation = Station {
   hear_overlong_line,
   note_message,
   note_exit,
+  mark_seen,
+  take_ring,
   snapshot,
 }
 

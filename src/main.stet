@@ -30,11 +30,17 @@ Options is cli.Cli {
 // How long the program has to finish after a signal such as SIGTERM.
 const time_to_stop = 5s
 
+const bell = "\x07"
+
 fn run_view(beacon: Beacon) -> ui.Ending {
   var picker = Picker.new(beacon)
   options = ui.Options { theme: view.theme }
   ui.run(edit picker, options, (edit draft, edit provider) => with ui.View = edit provider {
-    view.show(edit draft, LiveStation.snapshot(), uptime.now())
+    seen = view.show(edit draft, LiveStation.snapshot(), uptime.now())
+    if seen is some(alarm) { LiveStation.mark_seen(alarm) }
+
+    // Unlike `write`, this waits its turn, so the bell can't land inside an escape sequence.
+    if LiveStation.take_ring() { _ = ScreenIo.draw(bell) }
   })
 }
 

@@ -32,9 +32,13 @@ fn prints(counter: u16, slot: Size, readings: [Int]) -> ScriptStep {
 
 // Watches the battery's voltage, and returns the words that are on the screen at this time.
 fn screen_at(time: Duration, script: Script) -> Text {
+  Stdin.after(100ms, "volt\r")
+  screen_on_quitting(time, script)
+}
+
+fn screen_on_quitting(time: Duration, script: Script) -> Text {
   run_as_written()  // If the last key were lost, the program would rightly keep running.
   Exec.register("demod", script)
-  Stdin.after(100ms, "volt\r")
   Stdin.after(time, ctrl_q)
   expect main() == 0 and Terminal.mode is :normal
 
@@ -203,4 +207,112 @@ test "a low may equal the high, or have 18 digits" {
   low = each("8.4", "0.12345678901234567")
   Fs.files["beacon.json"] = limits_file.replace("6.8", low).into_bytes()
   expect screen_at(1s, Script { steps: [:sleep(1h)] }).contains("Waiting for a frame")
+}
+
+// Prints these frames all at once. Each is written without its checksum, and spaces separate them.
+fn prints_all(frames: Str) -> ScriptStep {
+  :stdout(frames.words().map(body => "{with_checksum(body)}\n").join(""))
+}
+
+// Runs with the sample limits. The steps come one at each second, from 1 s, and the keys are typed
+// half a second before each, and after the last.
+fn screen_with_limits(keys: [Str], steps: [ScriptStep]) -> Text {
+  Fs.files["beacon.json"] = copy limits_file.bytes
+  for second, typed in keys {
+    if not typed.is_empty() { Stdin.after(1s * second + 500ms, typed) }
+  }
+
+  var script = List<ScriptStep>()
+  for step in steps { script.extend([:sleep(1s), step]) }
+  screen_on_quitting(1s * steps.size + 900ms, Script { steps: script + [:sleep(1h)] })
+}
+
+fn rings() -> Int { Stdout.out.count(byte => byte == 7) }
+
+test "values at their limits, a bell in a message and stray keys ring nothing" {
+  steps: List<ScriptStep> = [prints_all("0,0,3400,80 2,0,4200,170"), :stderr("\x07lock\n")]
+  screen = screen_with_limits(["\x07\t{"\x7f"}zz\r"], steps)
+  expect rings() == 0 and screen.contains("2 good") and not screen.contains("larm")
+}
+
+test "a dip that nobody watched rings once, and stays until it's seen" {
+  dip = prints_all("10,0,3700,130 12,0,3250,130 14,0,3300,130 16,0,3700,130")
+  is_marked = each(false, true)
+  screen = screen_with_limits(["boo", if is_marked { "t\t\r" } else { "t" }], [dip])
+  expect rings() == 1 and screen.contains("│boot ")
+  if is_marked {
+    expect not screen.contains("larm") and screen.contains("Enter watch")
+  } else {
+    expect screen.contains("1 alarm, 1 new")
+    expect screen.contains("battery_voltage LOW 6.500 7.400 V 0s new")
+  }
+}
+
+test "a seen alarm gets worse in silence, and a second dip rings again" {
+  steps = ["10,0,3300,130", "12,0,3200,130", "14,0,3700,130 16,0,3350,130"].map(prints_all)
+  (step_count, ring_count, top_line, row) = each(
+    (1, 1, "1 alarm, 0 new", "LOW 6.600 6.600 V 0s seen"),
+    (2, 1, "1 alarm, 0 new", "LOW 6.400 6.400 V 1s seen"),
+    (3, 2, "1 alarm, 1 new", "LOW 6.700 6.700 V 0s new"),
+  )
+  screen = screen_with_limits(["volt\r", "\t\t\r"], steps[..step_count])
+  expect rings() == ring_count and screen.contains(top_line) and screen.contains(row)
+}
+
+test "a late frame raises an alarm, but its repeat and a damaged frame don't" {
+  late = prints_all("10,0,3700,130 14,0,3700,130 12,0,3000,130")
+  if each(false, true) {
+    screen = screen_with_limits(["volt\r"], [late])
+    expect screen.contains("battery_voltage 7.400 V 0s")
+    expect screen.contains("battery_voltage LOW 6.000 7.400 V 0s new")
+  } else {
+    damaged: ScriptStep = :stdout("16,0,3000,130*00000000\n")
+    steps = [late, prints_all("12,0,3000,130"), damaged]
+    screen = screen_with_limits(["volt\r", "\t\t\r"], steps)
+    expect screen.contains("4 good 1 bad") and not screen.contains("larm")
+  }
+
+  expect rings() == 1
+}
+
+test "an alarm in the very first frame rings, though the demodulator then exits" {
+  Fs.files["beacon.json"] = copy limits_file.bytes
+  screen = screen_at(1s, Script { steps: [prints_all("4,0,3399,79")] })
+  expect rings() == 1 and screen.contains("2 alarms, 2 new") and screen.contains("exited")
+}
+
+test "marking alarms while frames pour in never loses the one that wasn't marked" {
+  Fs.files["beacon.json"] = copy limits_file.bytes
+  var steps: List<ScriptStep> = [prints(0, 0, [3700, 200])]
+  for n in 1..=100 {
+    steps.extend([prints(u16(2 * n), 0, [3000 + n, 130]), :sleep(10ms)])
+  }
+
+  Stdin.after(150ms, "\t")  // The panel has been drawn by then.
+  for n in 1..=20 { Stdin.after(150ms + 30ms * n, "\r") }
+  screen = screen_on_quitting(2s, Script { steps: steps + [:sleep(1h)] })
+  expect screen.contains("battery_voltage LOW 6.002 6.200 V 1s seen")
+  expect screen.contains("battery_temp HIGH 60.0 25.0 °C 1s new") and screen.contains("101 good")
+}
+
+// Frames arrive at 1010 ms, and the next redraw is at 1100 ms.
+fn screen_after_race(keys_before: Str, frames: Str, keys: Str, time: Duration) -> Text {
+  Fs.files["beacon.json"] = copy limits_file.bytes
+  Stdin.after(500ms, keys_before)
+  Stdin.after(time, keys)
+  steps = [prints_all("0,0,3300,130"), :sleep(1010ms), prints_all(frames), :sleep(1h)]
+  screen_on_quitting(2s, Script { steps })
+}
+
+test "no letter is lost as the last alarm goes from under the focus" {
+  time = each(1050ms, 1100ms, 1150ms)
+  expect screen_after_race("volt\r\t\t\r", "2,0,3700,130", "boo", time).contains("│boo ")
+}
+
+test "Enter on an alarm that has just gone doesn't mark the one that replaced it" {
+  (frames, row) = each(
+    ("2,0,3700,130 4,0,3350,130 6,0,3700,130", "battery_voltage LOW 6.700 7.400 V 0s new"),
+    ("2,0,4300,130 4,0,3700,130", "battery_voltage HIGH 8.600 7.400 V 0s new"),
+  )
+  expect screen_after_race("\t\r", frames, "\r", 1050ms).contains(row)
 }

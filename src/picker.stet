@@ -10,6 +10,8 @@ pub type Picker {
   // The highlighted rows of those two lists.
   pub selected_match: Size = 0,
   pub selected_watched: Size = 0,
+  // The serial of the highlighted alarm, while the operator is in the alarm list.
+  pub selected_alarm: Int? = none,
 }
 
 pub fn Picker.new(beacon: Beacon) -> Picker { Picker { matches: beacon.channel_ids() } }

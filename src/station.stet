@@ -23,6 +23,8 @@ pub type Station {
   pub readonly alarms: Alarms = Alarms.new(),
   // The frames that had a reading outside its limits. It's frozen so that a snapshot can share it.
   alarming_frames: Frozen<RecentFrames>,
+  // How many alarms had been raised when the bell last rang.
+  rung_for: Int = 0,
   pub readonly counts: Counts = Counts {},
   // The demodulator's latest line on standard error, and how it ended, if it has.
   pub readonly message: Message = "",
@@ -153,6 +155,11 @@ pub fn Station.mark_seen(edit self, id: LimitId) {
   sample = @telemetry.samples[id.channel.slot] else return
   channel = @beacon.channel(id.channel)
   @alarms.mark_seen(id, channel, channel.value(sample.readings[id.channel.position]))
+}
+
+// Returns whether an alarm has been raised since the last call.
+pub fn Station.take_ring(edit self) -> Bool {
+  replace(edit @rung_for, @alarms.raised_count) != @alarms.raised_count
 }
 
 pub fn Station.hear_overlong_line(edit self) {

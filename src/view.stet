@@ -5,7 +5,7 @@ import unicode
 import extra/fuzzy
 import extra/term_ui as ui
 import extra/tui { Run, Style }
-import ./alarms { Alarms }
+import ./alarms { Alarms, LimitId }
 import ./beacon { Beacon, Channel }
 import ./picker { Picker }
 import ./station { AlarmRow, Reading, Station }
@@ -35,25 +35,30 @@ table Column | title: Str | align: ui.Align {
   state      | ""         | :left
 }
 
-pub fn show(edit picker: Picker, station: Station, now: MonotonicTime) {
+// Returns the alarm that the operator has just marked as seen, if any.
+pub fn show(edit picker: Picker, station: Station, now: MonotonicTime) -> LimitId? {
   _ = ui.every("redraw", redraw_interval)
   reception_line(station, now)
+  var seen: LimitId? = none
   ui.with_size((columns, rows) => {
-    if columns >= min_side_by_side_columns {
+    is_side_by_side = columns >= min_side_by_side_columns
+    if is_side_by_side {
       ui.row(height: :fill, () => panels(edit picker, station, now, :percent(30), :fill))
-      alarm_panel(station, now, columns, max_rows: rows / 2)
     } else {
       panels(edit picker, station, now, :fill, :fixed(rows * 40 / 100))
-      alarm_panel(station, now, columns, max_rows: rows / 3)
     }
+
+    max_rows = if is_side_by_side { rows / 2 } else { rows / 3 }
+    seen = alarm_panel(edit picker, station, now, columns, max_rows)
   })
 
   demodulator_line(station)
-  help_line(picker)
+  help_line(picker, station.alarms)
   if ui.is_pressed(:char('q'), mods: :ctrl) { ui.quit() }
 
   // Ctrl-Z is ignored, since frames that piled up during a suspension would pass for new ones.
   _ = ui.is_pressed(:char('z'), mods: :ctrl)
+  seen
 }
 
 fn panels(
@@ -83,11 +88,14 @@ fn demodulator_line(station: Station) {
   ui.label("The demodulator {ending}. {station.message}", style: warning)
 }
 
-fn help_line(picker: Picker) {
-  keys = if ui.has_focus("watched") {
-    "Delete remove  Tab search"
+fn help_line(picker: Picker, alarms: Alarms) {
+  has_alarms = not alarms.listed.is_empty()
+  keys = if ui.has_focus("alarms") {
+    "Enter mark as seen  Tab search"
+  } else if ui.has_focus("watched") {
+    if has_alarms { "Delete remove  Tab alarms" } else { "Delete remove  Tab search" }
   } else if picker.watched.is_empty() {
-    "Enter watch  Esc clear"
+    if has_alarms { "Enter watch  Esc clear  Tab alarms" } else { "Enter watch  Esc clear" }
   } else {
     "Enter watch  Esc clear  Tab watch list"
   }
@@ -207,14 +215,23 @@ fn watch_list(edit picker: Picker, station: Station, now: MonotonicTime) {
     },
   )
 
-  if ui.is_pressed(:delete) or ui.is_pressed(:backspace) { picker.unwatch_selected() }
+  if ui.is_pressed(:delete) or ui.is_pressed(:backspace) {
+    picker.unwatch_selected()
 
+    // Otherwise the focus would go back to where it last was, which may be the alarms.
+    if picker.watched.is_empty() { ui.focus("search") }
+  }
+
+  keys_back_to_search(edit picker, station.beacon)
+}
+
+fn keys_back_to_search(edit picker: Picker, beacon: Beacon) {
   if ui.is_pressed(:escape) { ui.focus("search") }
 
   // Typing always picks a channel, wherever the focus was.
   ui.on_event(event => {
     :key(:char(letter), :plain) = event else return false
-    picker.search(station.beacon, "{letter}")
+    picker.search(beacon, "{letter}")
     ui.focus("search")
     true
   })

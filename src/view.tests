@@ -23,7 +23,8 @@ fn Screen.of(beacon: Beacon, size: (Int, Int) = (80, 24)) -> Screen {
 
 fn Screen.render(edit self) -> Frame {
   @session.render((edit provider) => with ui.View = edit provider {
-    show(edit @picker, @station, at(@elapsed))
+    seen = show(edit @picker, @station, at(@elapsed))
+    if seen is some(alarm) { @station.mark_seen(alarm) }
   })
 }
 
@@ -355,4 +356,146 @@ test "the largest values keep their digits in the alarm list, and the alarm keep
 
   expect words.starts_with("b") and words.contains("ge LOW") and words.contains(" V")
   expect words.contains("new") and words.contains("overdue") == (screen.elapsed == 1h)
+}
+
+fn Screen.focus(edit self) -> Text {
+  _ = @render()
+  @session.focused_name() else "nothing"
+}
+
+fn Screen.selection(edit self) -> Text { ui.highlighted_text(@render()).words().list().join(" ") }
+
+test "Tab goes round the search, the watch list and the alarms, skipping an empty list" {
+  (keys, frames, round) = each(
+    ("", "", "search search search"),
+    ("\r", "", "watched search watched"),
+    ("", "0,0,1,130", "alarms search alarms"),
+    ("\r", "0,0,1,130", "watched alarms search"),
+  )
+  var screen = Screen.of(limits_beacon(), (each(60, 80), 24)), visited = List<Text>()
+  screen.hear_all(frames)
+  _ = screen.press(keys)
+  for _ in 0..3 {
+    _ = screen.press("\t")
+    visited.push(screen.focus())
+  }
+
+  expect visited.join(" ") == round
+}
+
+test "Esc and letters leave the alarms for the search, and Delete does nothing there" {
+  var screen = Screen.of(limits_beacon())
+  screen.hear_all("0,0,1,130")
+  (keys, query) = each((escape, "te"), ("bo", "bo"))
+  _ = screen.press("\rte\t\t{delete}{keys}")
+  expect screen.focus() == "search" and screen.picker.query == query
+  expect screen.picker.watched.size == 1 and screen.top_line().contains("1 alarm, 1 new")
+}
+
+test "marking the last alarm as seen goes back to the search, even from the watch list's side" {
+  var screen = Screen.of(limits_beacon())
+  screen.hear_all("12,0,3250,130 16,0,3700,130")
+  _ = screen.press(each("\t\r", "\r\t\t\r"))
+  expect screen.focus() == "search" and not screen.render().text().lower_ascii().contains("alarm")
+}
+
+test "unwatching leaves an alarm listed, and doesn't give it the focus" {
+  var screen = Screen.of(limits_beacon())
+  screen.hear_all("10,0,3300,130")
+  _ = screen.press("volt\r\t\t\r\x1b[Z{delete}")
+  expect screen.picker.watched.is_empty() and screen.focus() == "search"
+  expect screen.alarm_rows() == ["battery_voltage LOW 6.600 6.600 V 0s seen"]
+}
+
+test "a seen alarm's present value goes overdue at the wrap, in both lists" {
+  var screen = Screen.of(limits_beacon())
+  screen.hear_all("65534,0,3300,130")
+  _ = screen.press("volt\r\t\t\r")
+  screen.hear_all("65535,1,7 1,1,7")
+  expect screen.grey_words().is_empty() and screen.top_line().contains("1 alarm, 0 new")
+  screen.hear_all("3,1,7")
+  expect screen.grey_words().join(" ") == "battery_voltage 6.600 V LOW 0s overdue 6.600 overdue"
+  expect screen.alarm_rows() == ["battery_voltage LOW 6.600 6.600 V overdue 0s seen"]
+}
+
+test "the choice stays on its alarm as another comes, and Enter marks that one alone" {
+  var screen = Screen.of(limits_beacon())
+  screen.hear_all("10,0,3300,171")
+  _ = screen.press("\t{down}")
+  screen.hear_all("12,0,4201,171")
+  _ = screen.press("\r")
+  expect screen.top_line().contains("3 alarms, 2 new")
+  expect screen.alarm_rows() == [
+    "battery_voltage HIGH 8.402 8.402 V 0s new",
+    "battery_voltage LOW 6.600 8.402 V 0s new",
+    "battery_temp HIGH 45.5 45.5 °C 0s seen",
+  ]
+}
+
+test "if the chosen alarm goes, the choice moves to the row below, or else to the last" {
+  var screen = Screen.of(long_names_beacon())
+  screen.hear(frame_line(0, 0, List.filled(6, 1300)))
+  _ = screen.press("\t\r{down}{down}\r{down}\r")
+  (keys, readings, chosen) = each(
+    ("", [0, 1300, 1300, 1300, 1300, 1300], "minus_x"),
+    ("", [1300, 1300, 1300, 0, 1300, 1300], "minus_y"),
+    (up, [0, 0, 0, 0, 0, 0], "minus_y"),
+    ("{down}{down}\r"[..], [1300, 1300, 1300, 1300, 1300, 0], "minus_y"),
+  )
+  _ = screen.press(keys)
+  screen.hear(frame_line(1, 0, readings))
+  expect screen.focus() == "alarms" and screen.selection().contains(chosen)
+}
+
+test "if the list empties and refills between two redraws, Enter doesn't mark the new alarm" {
+  var screen = Screen.of(limits_beacon())
+  screen.hear_all("10,0,3300,130")
+  _ = screen.press("\t\r")
+  screen.hear_all("14,0,3700,130 16,0,3350,130")
+  _ = screen.press("\r")
+  expect screen.focus() == "search" and screen.top_line().contains("1 alarm, 1 new")
+}
+
+test "a frame that ends the only alarm and raises another doesn't empty the list" {
+  var screen = Screen.of(limits_beacon())
+  (first, second) = each((3300, 4300), (4300, 3300))
+  screen.hear_all("10,0,{first},130")
+  _ = screen.press("\t\r")
+  screen.hear_all("12,0,{second},130")
+  expect screen.focus() == "alarms" and screen.selection().ends_with("new")
+}
+
+test "the list scrolls, and is at its top whenever the focus is elsewhere" {
+  var beacon = long_names_beacon()
+  beacon.cycle =
+    List.filled_by(40, slot => [Channel { ..beacon.cycle[0][0], name: "probe_{slot}" }])
+  var screen = Screen.of(beacon)
+  for slot in 0..39 {
+    screen.hear_all("{slot},{slot},{1300 + 10 * slot * slot}")
+    expect screen.alarm_rows()[0].starts_with("probe_{slot} ")
+  }
+
+  _ = screen.press("\t")
+  for slot in reverse 0..39 {
+    expect screen.selection().starts_with("probe_{slot} ")
+    expect not screen.alarm_rows().any(row => row.contains("…"))
+    _ = screen.press(down)
+  }
+
+  screen.hear_all("39,39,1300")
+  expect screen.selection().starts_with("probe_0 ")
+  _ = screen.press("\t")
+  expect screen.alarm_rows()[0].starts_with("probe_39 ")
+  _ = screen.press("\t")
+  expect screen.selection().starts_with("probe_39 ")
+}
+
+test "a click enters the alarms and chooses one, and the wheel alone doesn't" {
+  var screen = Screen.of(limits_beacon())
+  screen.hear_all("10,0,3300,171")
+  _ = screen.render()
+  _ = screen.press("\x1b[<65;5;21M")
+  expect screen.focus() == "search" and screen.picker.selected_alarm is none
+  _ = screen.press("\x1b[<0;5;21M\x1b[<0;5;21m")
+  expect screen.selection().starts_with("battery_temp HIGH")
 }
