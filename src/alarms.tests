@@ -133,3 +133,133 @@ test "under a negative scale, the worst value is still the furthest outside" {
   hear(edit station, "6,0,-4300,130 8,0,-4400,130 10,0,-4350,130")
   expect rows(station) == ["battery_voltage HIGH 8.800 new", "battery_voltage LOW 6.400 new"]
 }
+
+// A model of the ticket's rules for `limits_beacon`. It knows each frame's true number, forgets no
+// frame, and has its limits as raw readings.
+type Model {
+  heard: List<(Int, List<Int>)> = [],
+  // The newest comes first.
+  alarms: List<ModelAlarm> = [],
+  raised_count: Int = 0,
+}
+
+data ModelAlarm { position: Size, is_low: Bool, worst: Int, is_seen: Bool = false }
+
+const safe_readings = [(3400, 4200), (80, 170)]
+
+// How far a reading is outside a limit, which isn't above 0 if it's within it.
+fn excess(position: Size, is_low: Bool, raw: Int) -> Int {
+  if is_low { safe_readings[position].0 - raw } else { raw - safe_readings[position].1 }
+}
+
+fn Model.hear(edit self, number: Int, readings: List<Int>) {
+  if @heard.has((number, readings)) { return }
+  @heard.push((number, readings))
+  var raised = List<ModelAlarm>()
+  for position, raw in readings {
+    for is_low in [true, false] {
+      if excess(position, is_low, raw) <= 0 { continue }
+      if edit @alarms.first_where(it => it.position == position and it.is_low == is_low)
+          is some(alarm) {
+        alarm.worst = if is_low { min(alarm.worst, raw) } else { max(alarm.worst, raw) }
+      } else {
+        raised.push(ModelAlarm { position, is_low, worst: raw })
+      }
+    }
+  }
+
+  @raised_count += raised.size
+  @alarms = raised + @alarms
+  @end_alarms()
+}
+
+fn Model.end_alarms(edit self) {
+  (_, present) = @heard.max_by(((number, _)) => number) else return
+  @alarms.retain(it => not it.is_seen or excess(it.position, it.is_low, present[it.position]) > 0)
+}
+
+fn Model.rows(self) -> List<Text> {
+  @alarms.map(alarm => {
+    channel = limits_beacon().cycle[0][alarm.position]
+    (word, state) =
+      (if alarm.is_low { "LOW" } else { "HIGH" }, if alarm.is_seen { "seen" } else { "new" })
+    "{channel.name} {word} {channel.value(alarm.worst).text()} {state}"
+  })
+}
+
+// The beacon's next frame, an earlier one that's late or repeated, or a key.
+type Step = next(Levels) | lost | damaged(Levels) | again(behind: u8, Levels) | mark(row: u8)
+type Steps = List<Step> where it.size <= 60
+data Levels { voltage: u8, temperature: u8 }
+
+fn Levels.readings(self) -> List<Int> {
+  [[3399, 3000, 3400, 4200, 4201, 4500][@voltage % 6], [130, 79, 80, 171][@temperature % 4]]
+}
+
+test "the alarms are the model's, whatever is lost, late, repeated or marked" (
+  before_wrap: u8,
+  steps: Steps,
+) {
+  var station = Station.new(limits_beacon()), model = Model {}
+  var next = 65_536 - 2 * Int(before_wrap % 8), latest: Int? = none
+  for step in steps {
+    raised_before = model.raised_count
+    match step {
+      :next(levels) => {
+        is_first_slot = next % 2 == 0
+        readings: List<Int> = if is_first_slot { levels.readings() } else { [7] }
+        station.hear(frame_line(u16.wrap(next), next % 2, readings), at(0s))
+        if is_first_slot { model.hear(next, readings) }
+        (latest, next) = (next, next + 1)
+      }
+      :lost => next += 1
+      :damaged(levels) => {
+        station.hear(
+          frame_line(u16.wrap(next), 0, levels.readings()).replace(",0,", ",00,"),
+          at(0s),
+        )
+      }
+      :again(behind, levels) => if latest is some(last) {
+        number = last - last % 2 - 2 * Int(behind % 2)
+
+        // With other readings than the present ones, this would be a restart.
+        readings = if model.heard.max_by(((heard, _)) => heard) is some((newest, present))
+            and newest == number {
+          copy present
+        } else {
+          levels.readings()
+        }
+
+        station.hear(frame_line(u16.wrap(number), 0, readings), at(0s))
+        model.hear(number, readings)
+      }
+      :mark(row) => if not model.alarms.is_empty() {
+        mark_row(edit station, row % model.alarms.size)
+        model.alarms[row % model.alarms.size].is_seen = true
+        model.end_alarms()
+      }
+    }
+
+    expect rows(station) == model.rows()
+    expect station.take_ring() == (model.raised_count > raised_before)
+  }
+}
+
+// This needs no model, so it takes any counters, slots and silences, restarts included.
+test "a value that's shown outside a limit always has its alarm" (
+  frames: List<(u8, Bool, Levels, u8)>,
+) {
+  var station = Station.new(limits_beacon()), time = 0s
+  for (counter, is_marked, levels, wait) in frames.first_items(60) {
+    if wait % 8 == 0 { time += 5m }
+    station.hear(frame_line(u16.wrap(65_532 + Int(counter % 8)), 0, levels.readings()), at(time))
+    if is_marked {
+      for id in station.alarms.listed.keys() { station.mark_seen(id) }
+    }
+
+    for channel in station.beacon.channel_ids() {
+      side = station.reading(channel, at(time))?.outside else continue
+      expect station.alarms.listed.has(LimitId { channel, side })
+    }
+  }
+}
