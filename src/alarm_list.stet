@@ -145,5 +145,6 @@ fn alarm_count(alarms: Alarms) {
   if alarms.listed.is_empty() { return }
   new_count = alarms.new_count()
   style = if new_count > 0 { warning } else { Style {} }
-  ui.label("{alarms.listed.size.with_noun("alarm", "alarms")}, {new_count} new", style)
+  noun = if alarms.listed.size == 1 { "alarm" } else { "alarms" }
+  ui.label("{alarms.listed.size} {noun}, {new_count} new", style)
 }

@@ -16,6 +16,7 @@ import zlib
 SLOTS = 16384
 PATIENCE = 30
 CTRL_C, CTRL_L, CTRL_Q = b"\x03", b"\x0c", b"\x11"
+END = b"\x1b[F"
 LEAVE_FULL_SCREEN = b"\x1b[?1049l"
 
 
@@ -25,11 +26,11 @@ def words(output):
 
 
 class Viewer:
-    def __init__(self, shell_line):
+    def __init__(self, shell_line, channel_file="beacon.json"):
         self.keyboard, terminal = pty.openpty()
         fcntl.ioctl(terminal, termios.TIOCSWINSZ, struct.pack("4H", 24, 100, 0, 0))
         self.first_modes = termios.tcgetattr(self.keyboard)
-        command = [os.environ["PROGRAM"], "-c", "beacon.json", "sh", "-c", shell_line]
+        command = [os.environ["PROGRAM"], "-c", channel_file, "sh", "-c", shell_line]
         self.process = subprocess.Popen(command, stdin=terminal, stdout=terminal, stderr=terminal)
         os.close(terminal)
         self.wait_for("Channels")
@@ -78,6 +79,10 @@ class Viewer:
         assert termios.tcgetattr(self.keyboard) == self.first_modes
 
 
+def frame_line(body):
+    return f"{body}*{zlib.crc32(body.encode()):08x}\n"
+
+
 def write_files():
     """Writes a channel file, and a recording in which the counter wraps twice."""
     cycle = [
@@ -91,8 +96,7 @@ def write_files():
         for number in range(9 * SLOTS):
             # Slot 1 misses its last two turns.
             if number not in (7 * SLOTS + 1, 8 * SLOTS + 1):
-                body = f"{number % 65536},{number % SLOTS},{number}"
-                file.write(f"{body}*{zlib.crc32(body.encode()):08x}\n")
+                file.write(frame_line(f"{number % 65536},{number % SLOTS},{number}"))
 
 
 def test_a_recording_after_an_endless_line():
@@ -110,6 +114,43 @@ def test_keys_work_in_a_flood():
     viewer = Viewer("yes noise >&2 & while cat frames.txt; do :; done")
     viewer.watch("probe_00007")
     viewer.wait_for("Age")
+    viewer.quit()
+
+
+def write_limits(name, cycle):
+    """Takes each slot's channel names. Only a raw 5 is within their limits."""
+    limited = {"scale": 1, "offset": 0, "resolution": 1, "low": 5, "high": 5}
+    cycle = [[{"name": channel, **limited} for channel in slot] for slot in cycle]
+    with open(name, "w") as file:
+        json.dump({"frame_period_ms": 1000, "cycle": cycle}, file)
+
+
+def test_every_limit_of_the_longest_cycle_is_broken():
+    write_limits("limits.json", [[f"probe_{slot:05}"] for slot in range(SLOTS)])
+    with open("dips.txt", "w") as file:
+        for number in range(9 * SLOTS):
+            raw = [-number, 6 + number, 5][number // SLOTS % 3]
+            file.write(frame_line(f"{number % 65536},{number % SLOTS},{raw}"))
+
+    viewer = Viewer("cat dips.txt", "limits.json")
+    viewer.wait_for(f"{2 * SLOTS} alarms, {2 * SLOTS} new {9 * SLOTS} good")
+    viewer.wait_for(f"probe_16383 HIGH {6 + 8 * SLOTS - 1} 5")
+    os.write(viewer.keyboard, b"\t\r\r" + END + b"\r")
+    viewer.wait_for(f"{2 * SLOTS - 3} alarms, {2 * SLOTS - 3} new")
+    viewer.wait_for(f"probe_00001 LOW {-6 * SLOTS - 1} 5")
+    viewer.quit()
+
+
+def test_one_frame_raises_an_alarm_for_each_of_many_channels():
+    count = 100_000
+    write_limits("wide.json", [[f"probe_{position:05}" for position in range(count)]])
+    with open("wide.txt", "w") as file:
+        for number, raw in enumerate([4, 3, 5]):
+            file.write(frame_line(f"{number},0" + f",{raw}" * count))
+
+    viewer = Viewer("cat wide.txt", "wide.json")
+    viewer.wait_for(f"{count} alarms, {count} new 3 good")
+    viewer.wait_for("probe_00000 LOW 3 5")
     viewer.quit()
 
 
@@ -179,6 +220,8 @@ write_files()
 for test in [
     test_a_recording_after_an_endless_line,
     test_keys_work_in_a_flood,
+    test_every_limit_of_the_longest_cycle_is_broken,
+    test_one_frame_raises_an_alarm_for_each_of_many_channels,
     test_a_long_message_leaves_the_viewer_idle,
     test_no_process_is_left_behind,
     test_every_way_out_stops_the_demodulator,
