@@ -21,7 +21,43 @@ pub type Alarms {
   first_serial: Int = 0,
 }
 
-pub fn Alarms.new() -> Alarms { Alarms {} }
+pub fn Alarms.new() -> Alarms {
+  claim result.listed.is_empty() and result.raised_count == 0
+
+  Alarms {}
+}
+
+// One limit's alarm goes from `before` to `after`, for a frame with this value, if the channel's
+// value is then `present`.
+pub spec fn follows_rules(
+  before: Alarm?,
+  after: Alarm?,
+  channel: Channel,
+  side: Side,
+  value: Value,
+  present: Value,
+  now: MonotonicTime,
+) -> Bool {
+  is_outside = channel.is_outside(side, value)
+  if before is some(alarm) and (not alarm.is_seen or channel.is_outside(side, present)) {
+    is_worst = is_outside and not is_as_bad(side, alarm.worst, value)
+    after == if is_worst { Alarm { ..alarm, worst: value } } else { alarm }
+  } else if is_outside {
+    after is some(raised) and raised.worst == value and raised.raised == now and not raised.is_seen
+  } else {
+    after is none
+  }
+}
+
+// Takes two values of one channel.
+pub spec fn is_as_bad(side: Side, worst: Value, value: Value) -> Bool {
+  if side is :low { worst.digits <= value.digits } else { worst.digits >= value.digits }
+}
+
+// The limit is one of a channel in this slot, at position `first` or later.
+pub spec fn LimitId.is_in(self, slot: Size, first: Int, channel_count: Int) -> Bool {
+  @channel.slot == slot and first <= @channel.position < channel_count
+}
 
 // Checks a frame's readings against the limits of its slot's channels. `present` has the readings
 // that the slot now shows, which are others if the frame came late.
@@ -34,16 +70,48 @@ pub fn Alarms.check_frame(
   now: MonotonicTime,
 ) {
   require readings.size == channels.size, present.size == channels.size
+  claim every id: LimitId {
+    if id.is_in(slot, 0, channels.size) {
+      spec at = id.channel.position
+      follows_rules(
+        (old @listed).get(id),
+        @listed.get(id),
+        channels[at],
+        id.side,
+        channels[at].value(readings[at]),
+        channels[at].value(present[at]),
+        now,
+      )
+    } else {
+      @listed.get(id) == (old @listed).get(id)
+    }
+  }
 
   if @listed.is_empty() { @first_serial = @raised_count }
 
   // The newest alarm is shown first, so this leaves a frame's alarms in the channel file's order.
   for position, channel in reverse channels {
-    if not channel.has_limits() { continue }
-    id = ChannelId { slot, position }
+    invariant every id: LimitId {
+      if id.is_in(slot, position, channels.size) {
+        spec at = id.channel.position
+        follows_rules(
+          (old @listed).get(id),
+          @listed.get(id),
+          channels[at],
+          id.side,
+          channels[at].value(readings[at]),
+          channels[at].value(present[at]),
+          now,
+        )
+      } else {
+        @listed.get(id) == (old @listed).get(id)
+      }
+    }
+
+    channel_id = ChannelId { slot, position }
     (value, shown) = (channel.value(readings[position]), channel.value(present[position]))
-    @check_limit(LimitId { channel: id, side: :low }, channel, value, shown, now)
-    @check_limit(LimitId { channel: id, side: :high }, channel, value, shown, now)
+    @check_limit(LimitId { channel: channel_id, side: :low }, channel, value, shown, now)
+    @check_limit(LimitId { channel: channel_id, side: :high }, channel, value, shown, now)
   }
 }
 
@@ -55,6 +123,11 @@ fn Alarms.check_limit(
   present: Value,
   now: MonotonicTime,
 ) {
+  claim follows_rules((old @listed).get(id), @listed.get(id), channel, id.side, value, present, now)
+  claim every other: LimitId {
+    other == id or @listed.get(other) == (old @listed).get(other)
+  }
+
   @end_if_over(id, channel, present)
   if not channel.is_outside(id.side, value) { return }
   if edit @listed.get(id) is some(alarm) {
@@ -66,6 +139,16 @@ fn Alarms.check_limit(
 }
 
 pub fn Alarms.mark_seen(edit self, id: LimitId, channel: Channel, present: Value) {
+  claim if (old @listed).get(id) is some(alarm) and channel.is_outside(id.side, present) {
+    @listed.get(id) == Alarm { ..alarm, is_seen: true }
+  } else {
+    not @listed.has(id)
+  }
+
+  claim every other: LimitId {
+    other == id or @listed.get(other) == (old @listed).get(other)
+  }
+
   if edit @listed.get(id) is some(alarm) { alarm.is_seen = true }
   @end_if_over(id, channel, present)
 }

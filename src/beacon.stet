@@ -92,6 +92,14 @@ pub fn Channel.has_limits(self) -> Bool { @low is not none or @high is not none 
 
 // A value that equals a limit is within it.
 pub fn Channel.is_outside(self, side: Side, value: Value) -> Bool {
+  claim if side is :low {
+    result == (@low is some(low) and units.is_less(value, low.value))
+  }
+
+  claim if side is :high {
+    result == (@high is some(high) and units.is_less(high.value, value))
+  }
+
   match side {
     :low => @low is some(low) and value.is_below(low.value)
     :high => @high is some(high) and high.value.is_below(value)

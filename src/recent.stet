@@ -14,10 +14,33 @@ pub type RecentFrames {
   entries: Map<Int, Entry> = Map(),
 }
 
-pub fn RecentFrames.new(window: Window) -> RecentFrames { RecentFrames { window } }
+pub fn RecentFrames.new(window: Window) -> RecentFrames {
+  claim result.window == window
+  claim every number: Int, frame: Frame { not result.has(number, frame) }
+
+  RecentFrames { window }
+}
+
+pub spec fn RecentFrames.has(self, number: Int, frame: Frame) -> Bool {
+  @entries.get(number.floor_mod(@window)) is some(entry)
+    and entry.number == number
+    and entry.frames.has(frame)
+}
 
 // Returns false if the frame has already come with this number.
 pub fn RecentFrames.add(edit self, number: Int, frame: Frame) -> Bool {
+  claim result == not (old self).has(number, frame)
+  claim @has(number, frame) and @window == old @window
+
+  // It remembers no frame that didn't come, and forgets none that's less than a window away.
+  claim every other_number: Int, other: Frame {
+    if @has(other_number, other) {
+      (old self).has(other_number, other) or (other_number == number and other == frame)
+    } else {
+      not (old self).has(other_number, other) or (other_number - number).abs() >= @window
+    }
+  }
+
   edit entry = @entries.get_or_insert(number.floor_mod(@window), Entry { number, frames: Set() })
   if entry.number != number { entry = Entry { number, frames: Set() } }
   entry.frames.add(frame)

@@ -81,7 +81,9 @@ pub fn convert(raw: Int, scale: i32, offset: Int, resolution: Resolution) -> Val
 
 // Returns whether this is the smaller number, whatever places each has.
 pub fn Value.is_below(self, other: Value) -> Bool {
-  claim result == (@digits * ten_to(other.places) < other.digits * ten_to(@places))
+  claim result == is_less(self, other)
+
+  proof ten_to_a_sum(min(@places, other.places), (@places - other.places).abs())
 
   // Giving one more places could overflow, so the other is divided.
   if @places >= other.places {
@@ -91,10 +93,21 @@ pub fn Value.is_below(self, other: Value) -> Bool {
   }
 }
 
+// A value is its digits over a power of ten, so this compares two fractions.
+pub spec fn is_less(a: Value, b: Value) -> Bool {
+  a.digits * ten_to(b.places) < b.digits * ten_to(a.places)
+}
+
 spec fn ten_to(power: Int) -> Int {
   claim result >= 1
 
   if power <= 0 { 1 } else { 10 * ten_to(power - 1) }
+}
+
+proof fn ten_to_a_sum(a: Size, b: Size) {
+  claim ten_to(a + b) == ten_to(a) * ten_to(b)
+
+  if a > 0 { ten_to_a_sum(a - 1, b) }
 }
 
 // Drops the last `count` digits, rounding down.
@@ -102,7 +115,12 @@ fn without_places(digits: i128, count: Size) -> i128 {
   claim result * ten_to(count) <= digits < (result + 1) * ten_to(count)
 
   var kept = digits
-  for _ in 0..count { kept = kept.floor_div(10) }
+  for dropped in 0..count {
+    invariant kept * ten_to(dropped) <= digits < (kept + 1) * ten_to(dropped)
+
+    kept = kept.floor_div(10)
+  }
+
   kept
 }
 
@@ -123,6 +141,15 @@ pub Limit is StandIn {
 }
 
 fn Limit.read(text: Str) -> Limit? {
+  // It has the sign and digits that were written, and a place for each digit after the point.
+  claim if result is some(limit) {
+    spec point = text.size - limit.value.places - 1
+    (limit.value.places == 0 and parsed_int(text) == limit.value.digits)
+      or (point >= 0
+        and text[point] == '.'
+        and parsed_int(text.bytes[..point] + text.bytes[point + 1..]) == limit.value.digits)
+  }
+
   (whole, after_point) = text.cut('.')
   fraction = after_point else ""
   digits = "{whole}{fraction}"
