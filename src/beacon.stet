@@ -79,6 +79,11 @@ pub fn Beacon.channel(self, id: ChannelId) -> read Channel { @cycle[id.slot][id.
 
 // Returns whether any of a slot's readings is outside its channel's limits.
 pub fn Beacon.is_alarming(self, slot: Size, readings: [Int]) -> Bool {
+  require slot < @cycle.size, readings.size == @cycle[slot].size
+  claim result == any position, channel in @cycle[slot] {
+    channel.side_outside(channel.value(readings[position])) is not none
+  }
+
   for position, channel in @cycle[slot] {
     if channel.side_outside(channel.value(readings[position])) is not none { return true }
   }

@@ -1,7 +1,7 @@
 // All that the ground station has heard. Lines from the demodulator go in, and the values and
 // alarms to display come out.
 import exec { ExitStatus }
-import ./alarms { Alarms, LimitId }
+import ./alarms { Alarm, Alarms, LimitId, follows_rules, is_as_bad }
 import ./beacon { Beacon, Channel, ChannelId, Side }
 import ./frames { Frame }
 import ./recent { RecentFrames }
@@ -45,6 +45,23 @@ pub type Station {
   // Only a line of output is counted.
   claim every method except [hear, hear_overlong_line] { @counts == old @counts }
 
+  // Only a frame, or marking one as seen, changes an alarm.
+  claim every method except [hear, check_limits, mark_seen] { identical(@alarms, old @alarms) }
+  claim every method except [hear, check_limits] {
+    identical(@alarming_frames, old @alarming_frames)
+  }
+
+  // Until it's marked as seen, an alarm stays listed and new, and its worst value gets no better.
+  claim every method except [mark_seen] {
+    every id: LimitId {
+      if (old @alarms).listed.get(id) is some(before) and not before.is_seen {
+        @alarms.listed.get(id) is some(after)
+          and after == Alarm { ..before, worst: after.worst }
+          and is_as_bad(id.side, after.worst, before.worst)
+      }
+    }
+  }
+
 // What's displayed for one channel. `outside` is the limit that its value is outside, if any.
 pub data Reading { value: Value, age: Duration, is_overdue: Bool, outside: Side? = none }
 
@@ -60,6 +77,8 @@ pub data AlarmRow {
 
 pub fn Station.new(beacon: Beacon) -> Station {
   claim result.beacon == beacon and result.telemetry == Telemetry.new(beacon)
+  claim result.alarms.listed.is_empty() and result.alarming_frames.window == 2 * beacon.cycle.size
+  claim every number: Int, frame: Frame { not result.alarming_frames.has(number, frame) }
 
   Station {
     beacon: Frozen.of(beacon),
@@ -80,6 +99,24 @@ spec fn Station.is_new(self, frame: Frame, now: MonotonicTime) -> Bool {
   last = @telemetry.latest else return true
   1 <= (frame.counter - last.number).floor_mod(65_536) <= 32_768
     or (now - last.time).micros() >= (4 * @beacon.cycle.size + 1) * @beacon.frame_period_ms * 500
+}
+
+// The value that a frame carries for a channel of its slot.
+fn Station.carried(self, frame: Frame, id: ChannelId) -> Value {
+  @beacon.channel(id).value(frame.readings[id.position])
+}
+
+// The frame has a reading for this limit's channel, which is outside the limit.
+spec fn Station.breaks(self, frame: Frame, id: LimitId) -> Bool {
+  id.is_in(frame.slot, 0, frame.readings.size)
+    and @beacon.channel(id.channel).is_outside(id.side, @carried(frame, id.channel))
+}
+
+// The channel's present value is outside this limit.
+spec fn Station.is_still_outside(self, id: LimitId) -> Bool {
+  channel = @beacon.channel(id.channel)
+  @telemetry.samples[id.channel.slot] is some(held)
+    and channel.is_outside(id.side, channel.value(held.readings[id.channel.position]))
 }
 
 pub fn Station.hear(edit self, line: [u8], now: MonotonicTime) {
@@ -122,6 +159,47 @@ pub fn Station.hear(edit self, line: [u8], now: MonotonicTime) {
     }
   }
 
+  // Only a good frame raises, changes or ends an alarm, so one whose checksum fails never does.
+  claim if every frame: Frame { not @is_good(line, frame) } {
+    identical(@alarms, old @alarms) and identical(@alarming_frames, old @alarming_frames)
+  }
+
+  // No reading outside a limit is lost, however late its frame is, unless that's a repeat.
+  claim every frame: Frame, id: LimitId {
+    if @is_good(line, frame) and @breaks(frame, id) {
+      (old @alarming_frames).has((old @telemetry).number_for(frame, now), frame)
+        or (@alarms.listed.get(id) is some(alarm)
+          and is_as_bad(id.side, alarm.worst, @carried(frame, id.channel)))
+    }
+  }
+
+  // A worst value is the one that it was, or else this frame's for that channel, outside that
+  // limit.
+  claim every frame: Frame, id: LimitId {
+    if @is_good(line, frame) and @alarms.listed.get(id) is some(alarm) {
+      (old @alarms).listed.get(id)?.worst == alarm.worst
+        or (@breaks(frame, id) and alarm.worst == @carried(frame, id.channel))
+    }
+  }
+
+  // A frame that isn't a repeat ends a seen alarm exactly if it leaves its value within the limit.
+  claim every frame: Frame, id: LimitId {
+    if @is_good(line, frame)
+        and not (old @alarming_frames).has((old @telemetry).number_for(frame, now), frame)
+        and (old @alarms).listed.get(id) is some(before)
+        and before.is_seen {
+      (@alarms.listed.get(id)?.is_seen == true)
+        == (not id.is_in(frame.slot, 0, frame.readings.size) or @is_still_outside(id))
+    }
+  }
+
+  // A frame only becomes a repeat by being heard.
+  claim every number: Int, frame: Frame {
+    if @alarming_frames.has(number, frame) and not (old @alarming_frames).has(number, frame) {
+      @is_good(line, frame) and number == (old @telemetry).number_for(frame, now)
+    }
+  }
+
   frame = frames.decode(line) catch fault {
     match fault {
       :bad_checksum => @counts.bad_checksum += 1
@@ -140,6 +218,41 @@ pub fn Station.hear(edit self, line: [u8], now: MonotonicTime) {
   @counts.good += 1
   number = @telemetry.number_for(frame, now)
   @telemetry.receive(frame, now)
+  @check_limits(number, frame, now)
+}
+
+// Takes a good frame that the telemetry has just received, and its number.
+fn Station.check_limits(edit self, number: Int, frame: Frame, now: MonotonicTime) {
+  proved require frame.slot < @beacon.cycle.size and @telemetry.samples[frame.slot] is not none
+  proved require frame.readings.size == @beacon.cycle[frame.slot].size
+  spec is_repeat = (old @alarming_frames).has(number, frame)
+    and (old @beacon).is_alarming(frame.slot, frame.readings)
+
+  // Unless it's a repeat, it's checked against each limit of its slot, and no other alarm changes.
+  claim every id: LimitId {
+    if not is_repeat
+        and id.is_in(frame.slot, 0, frame.readings.size)
+        and @telemetry.samples[frame.slot] is some(held) {
+      spec channel = @beacon.channel(id.channel)
+      follows_rules(
+        (old @alarms).listed.get(id),
+        @alarms.listed.get(id),
+        channel,
+        id.side,
+        @carried(frame, id.channel),
+        channel.value(held.readings[id.channel.position]),
+        now,
+      )
+    } else {
+      @alarms.listed.get(id) == (old @alarms).listed.get(id)
+    }
+  }
+
+  claim every other_number: Int, other: Frame {
+    if @alarming_frames.has(other_number, other) {
+      (old @alarming_frames).has(other_number, other) or (other_number == number and other == frame)
+    }
+  }
 
   // A repeat doesn't count again. One that's within its limits would change nothing anyway.
   if @beacon.is_alarming(frame.slot, frame.readings) {
@@ -151,6 +264,22 @@ pub fn Station.hear(edit self, line: [u8], now: MonotonicTime) {
 }
 
 pub fn Station.mark_seen(edit self, id: LimitId) {
+  // The alarm stays, as seen, if the channel's present value is still outside its limit.
+  claim if (old @alarms).listed.get(id) is some(alarm)
+      and @telemetry.samples[id.channel.slot] is not none {
+    if @is_still_outside(id) {
+      @alarms.listed.get(id) == Alarm { ..alarm, is_seen: true }
+    } else {
+      not @alarms.listed.has(id)
+    }
+  }
+
+  // No other alarm changes, and none is raised.
+  claim every other: LimitId {
+    (other == id and (old @alarms).listed.has(id))
+      or @alarms.listed.get(other) == (old @alarms).listed.get(other)
+  }
+
   // A channel that hasn't been heard has no alarm.
   sample = @telemetry.samples[id.channel.slot] else return
   channel = @beacon.channel(id.channel)
