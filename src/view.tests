@@ -499,3 +499,41 @@ test "a click enters the alarms and chooses one, and the wheel alone doesn't" {
   _ = screen.press("\x1b[<0;5;21M\x1b[<0;5;21m")
   expect screen.selection().starts_with("battery_temp HIGH")
 }
+
+test "letters typed right after marking the last alarm go to the search" {
+  var screen = Screen.of(limits_beacon())
+  screen.hear_all("12,0,3250,130 16,0,3700,130")
+  _ = screen.press("\r\t\t\rboo")
+  expect screen.picker.query == "boo" and screen.alarm_rows().is_empty()
+}
+
+// One of the keys or clicks that the screen listens for, or a frame.
+type Move = event(choice: u8) | frame(voltage: u8, temperature: u8)
+type Moves = List<Move> where it.size <= 30
+
+test "only Enter in the alarms marks one, and no frame takes the focus, on any size of screen" (
+  moves: Moves,
+  columns: u8,
+  rows: u8,
+) {
+  var screen = Screen.of(limits_beacon(), (columns, rows % 40))
+  screen.hear_all("0,0,3000,200")
+  for index, move in moves {
+    (focus, new_count) = (screen.focus(), screen.station.alarms.new_count())
+    match move {
+      :event(choice) => {
+        events = screen.session.active_events()
+        event = events[choice % events.size]
+        screen.session.send_event(event)
+        _ = screen.render()
+        most_marked = if focus == "alarms" and event is :key(:enter, _) { 1 } else { 0 }
+        expect 0 <= new_count - screen.station.alarms.new_count() <= most_marked
+      }
+      :frame(voltage, temperature) => {
+        screen.hear_all("{2 * index + 2},0,{3000 + 600 * Int(voltage % 4)},{temperature}")
+        is_empty = screen.station.alarms.listed.is_empty()
+        expect screen.focus() == if focus == "alarms" and is_empty { "search" } else { focus }
+      }
+    }
+  }
+}
