@@ -35,6 +35,7 @@
 - A channel has at most one alarm for each limit. Further readings can make its worst value worse, but don't make it new again. It ends once it's seen and the present value is within that limit, and in no other way. Alarms aren't saved.
 - Only the raising of an alarm rings the bell, and alarms between two redraws share a ring.
 - An alarm never takes the focus. The alarm list stays at its top whenever the focus is elsewhere. In it, the choice stays on its alarm, or if that goes, moves to the row below or else to the last. If the list empties, even between two redraws, the focus goes to the search.
+- The Alarms panel is below the others, and takes up to half of their rows, or a third when they're stacked. If its values would leave under four columns for a name, each alarm takes three lines.
 - A name that doesn't fit loses its middle, marked by "…".
 - A cycle has at most 16,384 slots, and a frame period is from 1 ms to a day. A scale is a signed 32-bit integer, and a raw reading or an offset a 64-bit one. A resolution has no exponent, and at most nine significant digits. A line over 1 MiB, with its ending, counts as bad.
 - The exit code is 0 after Ctrl-Q, 130 after Ctrl-C, 2 for a bad command line or channel file, and 1 if there's no terminal or the demodulator can't start.

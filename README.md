@@ -1,20 +1,20 @@
 # Live Telemetry Channel Picker
-A full-screen viewer of the housekeeping telemetry in a small satellite's beacon. It starts your demodulator and reads its frames. Type part of a channel's name to watch its value and age. A value goes grey, and says "overdue", once its slot in the cycle has been missed twice.
+A full-screen viewer of the housekeeping telemetry in a small satellite's beacon. It starts your demodulator and reads its frames. Type part of a channel's name to watch its value and age. A value goes grey, and says "overdue", once its slot in the cycle has been missed twice. A reading outside its channel's limits raises an alarm, whether or not you're watching it.
 
 Build it, and try it on a made-up satellite (which needs Python 3):
 
     stet build
     tmp/main --channels demo/channels.json demo/demodulator.py
 
-Type `bvolt` and press Enter. For a real station, name your own channel file, and then your demodulator and its arguments. To run a pipeline, use `sh -c '…'` as the demodulator.
+Type `bvolt` and press Enter. The battery's voltage dips after ten seconds. For a real station, name your own channel file, and then your demodulator and its arguments. To run a pipeline, use `sh -c '…'` as the demodulator.
 
 | Key | What it does |
 |-|-|
 | letters | Search for a channel. Spaces separate parts, which may come in any order |
 | ↑ ↓ | Choose a row |
-| Enter | Watch the chosen channel |
-| Esc | Clear the search |
-| Tab | Go to the watch list, or back |
+| Enter | Watch the chosen channel, or in the alarms, mark the chosen one as seen |
+| Esc | Clear the search, or go back to it |
+| Tab | Go round the search, the watch list and the alarms, skipping an empty list |
 | Delete or Backspace | In the watch list, stop watching the chosen channel |
 | Ctrl-Q or Ctrl-C | Stop the demodulator and quit |
 
@@ -24,7 +24,8 @@ Type `bvolt` and press Enter. For a real station, name your own channel file, an
   "frame_period_ms": 1000,
   "cycle": [
     [
-      {"name": "battery_voltage", "unit": "V", "scale": 2, "offset": 0, "resolution": 0.001},
+      {"name": "battery_voltage", "unit": "V", "scale": 2, "offset": 0, "resolution": 0.001,
+       "low": 6.8, "high": 8.4},
       {"name": "battery_temp", "unit": "°C", "scale": 5, "offset": -400, "resolution": 0.1}
     ],
     [{"name": "boot_count", "scale": 1, "offset": 0, "resolution": 1}]
@@ -34,6 +35,15 @@ Type `bvolt` and press Enter. For a real station, name your own channel file, an
 `frame_period_ms` is the time from one frame to the next. `cycle` lists the slots from slot 0, each with its channels, and a slot may be empty. Names have to differ.
 
 A value is **(raw × scale + offset) × resolution**, shown in full with as many decimal places as the resolution has. Scale and offset are integers, in steps of the resolution. So a raw 130 for `battery_temp` is 25.0 °C.
+
+A channel may have a `low`, a `high` or both, in its displayed unit. Each is a decimal number of at most 18 digits, with no exponent, and the low can't be above the high. A limit may have more places than the resolution. A value that equals it is within it.
+
+## Alarms
+In the watch list, a value outside its limits says `LOW` or `HIGH`, and its row is red until it's overdue.
+
+A reading outside a limit rings the bell and raises an alarm, unless its channel already has one for that limit. A late frame counts, and a repeated one doesn't count again. The top line counts the alarms, and the Alarms panel lists them, newest first. Each has its worst value, the present value, the time since it was raised, and `new` or `seen`.
+
+An alarm goes once you've marked it as seen and its present value is back within that limit, in either order. Alarms aren't saved.
 
 ## Frames
 The demodulator prints one line for each frame, and has to flush it at once:
@@ -58,16 +68,27 @@ Greying:
 - Over a whole run, a value is grey exactly when the beacon has since sent two frames for its slot, whichever frames are lost and however often the counter wraps. That's proved for frames that come in order and less than half a period late, with their slots turning evenly, and at the times when the next frame is awaited, in the half period after it's due.
 - A late or repeated frame never replaces a newer value, if it's within two cycles of the latest both by its counter and by the clock. Beyond that it can't be told from a restart. A repeat has to have the same readings.
 
+Limits and alarms:
+- A value is compared with a limit exactly, whatever places each has.
+- After a good frame, each reading that's outside a limit has an alarm whose worst value is at least that bad. The one exception is a repeat: a frame that has already been heard with the same slot, readings and counter, in the same lap of the counter and with no restart noticed between.
+- Until an alarm is marked as seen, it stays listed and new, and its worst value gets no better. Marking one changes no other.
+- A worst value is one that a good frame carried for that channel, outside that limit.
+- Only a good frame, or marking an alarm as seen, raises, changes or ends one. So a line whose checksum fails never does, and nor does a silence, a message or the demodulator's exit.
+- Marking an alarm ends it exactly if its present value is within the limit. After that, a frame that isn't a repeat ends it exactly if it's for that slot and leaves the value within the limit.
+
 However the view ends, short of a crash, the program goes on to stop the demodulator. That it does stop is only tested.
 
 ## What's only tested
 - Cutting the demodulator's output into lines, keeping its messages apart from its frames, and noting when each came.
 - That the clock for ages and greying counts time for which the computer is asleep. That's tested on a simulated sleep.
 - That the checksum is the same as zlib's.
-- Reading the channel file, though a resolution's digits and places are proved to be those of its text.
-- The search and the screen: that each row has its own channel's value, age and grey, and that a value with no room ends in "…".
+- Reading the channel file, though the digits and places of a resolution or a limit are proved to be those of its text.
+- The search and the screen: that each row has its own channel's value, age, color and word, that a watched value with no room ends in "…", and that a name with no room loses its middle.
+- The alarm list: its order, its rows, the count, the focus and the choice, and that only Enter marks an alarm as seen, and only the chosen one.
+- The bell, and that every repeat within two cycles is recognized.
+- Whole runs of alarms with late, repeated and damaged frames, against a model that forgets no frame.
 - The signals that stop the demodulator, the exit codes, and getting the terminal back.
 - Whole runs with late, repeated and damaged frames, against a model that counts every miss, at any frame period and with up to seven slots.
 - Restarts, and a beacon whose slot is its counter modulo the cycle. If that cuts a cycle short at the wrap, no frame is lost, but a value that's missed there greys up to a cycle early or late (see NOTES.md).
 
-Some indexes, and the overflow of frame numbers and counts, are checked as the program runs. The proofs don't rule out a crash there.
+Some indexes, that an alarm's channel has been heard, and the overflow of frame numbers and counts, are checked as the program runs. The proofs don't rule out a crash there.
