@@ -1,7 +1,7 @@
 # Notes
 
 ## Open questions
-- **Is a frame a repeat of one from before a restart?** Its counter and readings may be the same, but it could be a new dip, and rule 7 says that none is lost. So here it counts again, once the restart has been noticed.
+- **Should Ctrl-N also clear an alarm that I haven't marked as seen?** The ticket for a new pass clears the alarms left over from the last one, but rule 7 keeps each listed until I've marked it, and the ticket doesn't change that rule. So Ctrl-N clears only the seen ones. A new one stays, and there's no bell if this pass breaks its limit again. To clear it, mark it and then press Ctrl-N. Clearing them all would need an exception in rule 7, and could lose a dip that came just before the key.
 
 ## Rules that must always hold
 1. A frame whose checksum fails never changes a value that I see.
@@ -12,6 +12,8 @@
 6. When I quit, the demodulator stops and I get my terminal back.
 7. No reading outside its limits is lost, however briefly it lasted: its alarm stays listed, with a worst value at least that bad, until I've marked that alarm as seen.
 8. An alarm's worst value is one that a good frame carried for that channel, outside that limit. A frame whose checksum fails never raises, changes or ends an alarm.
+9. Starting a new pass changes no value, age or greying, then or later.
+10. The counts are exactly the lines read since I last pressed Ctrl-N, or since the start if I haven't.
 
 ## Other rules
 - Slots pass while nothing is heard. In a silence, a slot has passed once its frame is half a period late.
@@ -31,8 +33,10 @@
 - Ctrl-Z does nothing, since frames that piled up during a suspension would pass for new ones.
 - The watch list is in the order picked, has each channel once, and isn't saved.
 - A limit is a JSON number of at most 18 digits, with no exponent, and every zero counts as a digit. It's compared exactly, and a value that equals it is within it. A limit in quotes, a null, or a low above the high makes a bad channel file.
-- Every good frame is checked against the limits of all its channels, even one that's too late to show. A late or repeated frame doesn't count if one with its counter, slot and readings has been heard.
-- A channel has at most one alarm for each limit. Further readings can make its worst value worse, but don't make it new again. It ends once it's seen and the present value is within that limit, and in no other way. Alarms aren't saved.
+- Every good frame is checked against the limits of all its channels, even one that's too late to show. A late or repeated frame doesn't count if one with its counter, slot and readings has been heard, even before a Ctrl-N. But once a restart has been noticed, a frame from before it counts again.
+- A channel has at most one alarm for each limit. Further readings can make its worst value worse, but don't make it new again. It ends once it's seen and the present value is within that limit, or at a Ctrl-N after it's seen, and in no other way. Alarms aren't saved.
+- Ctrl-N starts a new pass wherever the focus is, with no question and no bell. It zeroes the three counts and clears the seen alarms, whatever their values are. A cleared alarm is raised afresh by the next reading outside its limit, even a late one, and not by the value that's showing.
+- A line that's only partly read at Ctrl-N counts in the new pass.
 - Only the raising of an alarm rings the bell, and alarms between two redraws share a ring.
 - An alarm never takes the focus. The alarm list stays at its top whenever the focus is elsewhere. In it, the choice stays on its alarm, or if that goes, moves to the row below or else to the last. If the list empties, even between two redraws, the focus goes to the search.
 - The Alarms panel is below the others, and takes up to half of their rows, or a third when they're stacked. If its values would leave under four columns for a name, each alarm takes three lines.
