@@ -153,6 +153,8 @@ pub fn Alarms.mark_seen(edit self, id: LimitId, channel: Channel, present: Value
   @end_if_over(id, channel, present)
 }
 
+pub fn Alarms.clear_seen(edit self) { @listed.retain((_, alarm) => not alarm.is_seen) }
+
 fn Alarms.end_if_over(edit self, id: LimitId, channel: Channel, present: Value) {
   if @listed.get(id)?.is_seen == true and not channel.is_outside(id.side, present) {
     // This keeps the order. It visits every alarm, but only once for each that was marked as seen.

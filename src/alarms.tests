@@ -134,6 +134,26 @@ test "under a negative scale, the worst value is still the furthest outside" {
   expect rows(station) == ["battery_voltage HIGH 8.800 new", "battery_voltage LOW 6.400 new"]
 }
 
+test "a new pass clears a seen alarm in silence, and only a further reading raises it again" {
+  var station = after("10,0,3300,130")
+  mark_row(edit station, 0)
+  expect station.take_ring()
+  station.start_pass()
+  hear(edit station, each("", "11,1,7", "10,0,3300,130", "8,0,3700,130"))
+  expect rows(station).is_empty() and not station.take_ring()
+
+  hear(edit station, each("12,0,3350,130", "8,0,3350,130"))
+  expect rows(station) == ["battery_voltage LOW 6.700 new"] and station.take_ring()
+}
+
+test "a new pass keeps the alarms that haven't been seen, over or not, and the ring that's due" {
+  var station = after("10,0,3300,171 12,0,4201,171")
+  mark_row(edit station, 2)
+  station.start_pass()
+  expect rows(station) == ["battery_voltage HIGH 8.402 new", "battery_voltage LOW 6.600 new"]
+  expect station.take_ring()
+}
+
 // A model of the ticket's rules for `limits_beacon`. It knows each frame's true number, forgets no
 // frame, and has its limits as raw readings.
 type Model {
@@ -188,7 +208,14 @@ fn Model.rows(self) -> List<Text> {
 }
 
 // The beacon's next frame, an earlier one that's late or repeated, or a key.
-type Step = next(Levels) | lost | damaged(Levels) | again(behind: u8, Levels) | mark(row: u8)
+type Step =
+  | next(Levels)
+  | lost
+  | damaged(Levels)
+  | again(behind: u8, Levels)
+  | mark(row: u8)
+  | new_pass
+
 type Steps = List<Step> where it.size <= 60
 data Levels { voltage: u8, temperature: u8 }
 
@@ -196,7 +223,7 @@ fn Levels.readings(self) -> List<Int> {
   [[3399, 3000, 3400, 4200, 4201, 4500][@voltage % 6], [130, 79, 80, 171][@temperature % 4]]
 }
 
-test "the alarms are the model's, whatever is lost, late, repeated or marked" (
+test "the alarms are the model's, whatever is lost, late, repeated, marked or cleared" (
   before_wrap: u8,
   steps: Steps,
 ) {
@@ -237,6 +264,10 @@ test "the alarms are the model's, whatever is lost, late, repeated or marked" (
         mark_row(edit station, row % model.alarms.size)
         model.alarms[row % model.alarms.size].is_seen = true
         model.end_alarms()
+      }
+      :new_pass => {
+        station.start_pass()
+        model.alarms = model.alarms.filter(alarm => not alarm.is_seen)
       }
     }
 

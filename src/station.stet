@@ -8,8 +8,8 @@ import ./recent { RecentFrames }
 import ./telemetry { Telemetry }
 import ./units { Value }
 
-// How many lines there have been of each kind. A misfit has a good checksum, but isn't a frame that
-// the channel file describes.
+// How many lines of each kind there have been in this pass. A misfit has a good checksum, but isn't
+// a frame that the channel file describes.
 pub data Counts { good: Int = 0, bad_checksum: Int = 0, misfit: Int = 0 }
 
 // A message is laid out at every redraw, so it can't be much longer than a screen is wide.
@@ -42,11 +42,13 @@ pub type Station {
   claim every method except [hear] { @telemetry == old @telemetry }
   claim every method { @beacon == old @beacon }
 
-  // Only a line of output is counted.
-  claim every method except [hear, hear_overlong_line] { @counts == old @counts }
+  // Only a line of output, or a new pass, changes a count.
+  claim every method except [hear, hear_overlong_line, start_pass] { @counts == old @counts }
 
-  // Only a frame, or marking one as seen, changes an alarm.
-  claim every method except [hear, check_limits, mark_seen] { identical(@alarms, old @alarms) }
+  // Only a frame, marking one as seen, or a new pass changes an alarm.
+  claim every method except [hear, check_limits, mark_seen, start_pass] {
+    identical(@alarms, old @alarms)
+  }
   claim every method except [hear, check_limits] {
     identical(@alarming_frames, old @alarming_frames)
   }
@@ -284,6 +286,12 @@ pub fn Station.mark_seen(edit self, id: LimitId) {
   sample = @telemetry.samples[id.channel.slot] else return
   channel = @beacon.channel(id.channel)
   @alarms.mark_seen(id, channel, channel.value(sample.readings[id.channel.position]))
+}
+
+// An alarm that hasn't been seen stays, since its reading would otherwise be lost.
+pub fn Station.start_pass(edit self) {
+  @counts = Counts {}
+  @alarms.clear_seen()
 }
 
 // Returns whether an alarm has been raised since the last call.

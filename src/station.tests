@@ -74,6 +74,17 @@ test "an overlong line, a message and an exit leave the values alone" {
   expect station.telemetry == before and station.counts == Counts { good: 2, bad_checksum: 1 }
 }
 
+test "a new pass zeroes the counts, and keeps the values, the message and the exit" {
+  var station = after_first_frame()
+  for line in ["noise", frame_line(8, 9, [])] { station.hear(line, at(1s)) }
+  station.note_message("usb error")
+  station.note_exit(:exited(1))
+  station.start_pass()
+  expect station.counts == Counts { good: 0, bad_checksum: 0, misfit: 0 }
+  expect station.telemetry == after_first_frame().telemetry
+  expect station.message == "usb error" and station.exit_status == :exited(1)
+}
+
 test "a long message is cut between two characters" {
   var station = after_first_frame()
   station.note_message("€".repeat(2000))
@@ -186,8 +197,9 @@ fn line_for(number: Int, slot_count: Size) -> Text {
 type Fate = heard(JitterPercent) | lost | damaged(at: u8, bit: u8) | overlong | cut_short
 
 // One frame's turn, after any long run of frames that were sent out of view. Then an earlier frame
-// may turn up, late or for a second time, from this far behind the latest.
-data Turn { out_of_view: Absence?, fate: Fate, straggler: u8? }
+// may turn up, late or for a second time, from this far behind the latest. The operator may start a
+// new pass between the two.
+data Turn { out_of_view: Absence?, fate: Fate, starts_pass: Bool, straggler: u8? }
 data Absence { laps: u8, extra: i8 }
 
 type JitterPercent = Int where 0 <= it <= 24
@@ -231,6 +243,12 @@ test "each value, age and greying is the model's, whatever happens to the lines"
         station.hear(frame_line(u16.wrap(number), number % slot_count, [0]), at(due))
         model.counts.misfit += 1
       }
+    }
+
+    if turn.starts_pass {
+      expect station.counts == model.counts
+      station.start_pass()
+      model.counts = Counts { good: 0, bad_checksum: 0, misfit: 0 }
     }
 
     // A frame that didn't come has half a period's grace.
