@@ -16,6 +16,7 @@ Type `bvolt` and press Enter. The battery's voltage dips after ten seconds. For 
 | Esc | Clear the search, or go back to it |
 | Tab | Go round the search, the watch list and the alarms, skipping an empty list |
 | Delete or Backspace | In the watch list, stop watching the chosen channel |
+| Ctrl-N | Start a new pass: zero the counts, and clear the alarms that you've marked as seen |
 | Ctrl-Q or Ctrl-C | Stop the demodulator and quit |
 
 ## The channel file

@@ -14,6 +14,7 @@ pub shared port LiveStation = Station {
   note_message,
   note_exit,
   mark_seen,
+  start_pass,
   take_ring,
   snapshot,
 }

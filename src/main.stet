@@ -36,8 +36,11 @@ fn run_view(beacon: Beacon) -> ui.Ending {
   var picker = Picker.new(beacon)
   options = ui.Options { theme: view.theme }
   ui.run(edit picker, options, (edit draft, edit provider) => with ui.View = edit provider {
-    seen = view.show(edit draft, LiveStation.snapshot(), uptime.now())
-    if seen is some(alarm) { LiveStation.mark_seen(alarm) }
+    match view.show(edit draft, LiveStation.snapshot(), uptime.now()) {
+      some(:mark_seen(alarm)) => LiveStation.mark_seen(alarm)
+      some(:start_pass) => LiveStation.start_pass()
+      none => {}
+    }
 
     // Unlike `write`, this waits its turn, so the bell can't land inside an escape sequence.
     if LiveStation.take_ring() { _ = ScreenIo.draw(bell) }

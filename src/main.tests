@@ -7,6 +7,7 @@ import unix { FakeProcess, FakeTerminal }
 import extra/tui
 import ./samples { channel_file, frame_line, limits_file, with_checksum }
 
+const ctrl_n = "\x0e"
 const ctrl_q = "\x11"
 
 fn disk_with_channel_file() -> FakeDisk {
@@ -315,4 +316,43 @@ test "Enter on an alarm that has just gone doesn't mark the one that replaced it
     ("2,0,4300,130 4,0,3700,130", "battery_voltage HIGH 8.600 7.400 V 0s new"),
   )
   expect screen_after_race("\t\r", frames, "\r", 1050ms).contains(row)
+}
+
+test "after Ctrl-N, only a further low reading rings again, with a worst value of its own" {
+  (frames, ring_count, top_line) = each(
+    ("", 1, "ago 0 good 0 bad"),
+    ("11,1,7", 1, "ago 1 good 0 bad"),
+    ("10,0,3300,130 8,0,3700,130", 1, "ago 2 good 0 bad"),
+    ("11,1,7 12,0,3350,130", 2, "ago 1 alarm, 1 new 2 good 0 bad"),
+  )
+  steps: List<ScriptStep> = [prints_all("10,0,3300,130"), :stderr("locked\n"), prints_all(frames)]
+  screen = screen_with_limits(["volt\r", "\t\t\r", ctrl_n], steps)
+  expect rings() == ring_count and screen.contains(top_line)
+  expect screen.contains(if ring_count == 2 { "LOW 6.700 6.700 V 0s new" } else { "6.600 V LOW" })
+  expect screen.contains("locked") and Exec.calls.size == 1
+}
+
+test "a dip that comes just before Ctrl-N still rings and is listed" {
+  screen = screen_after_race("\t\r", "2,0,3700,200 4,0,3300,130", ctrl_n, 1050ms)
+  expect rings() == 2 and screen.contains("2 alarms, 2 new 0 good")
+  expect screen.contains("battery_temp HIGH 60.0 25.0 °C 0s new")
+}
+
+test "while lines pour in, the counts are of those since the last Ctrl-N" {
+  var steps = List<ScriptStep>()
+  for n in 0..100 {
+    misfit = frame_line(0, 9, [])
+    steps.extend([prints(u16(3 * n), 0, [n, 0]), :stdout("noise\n{misfit}\n"), :sleep(10ms)])
+  }
+
+  for time in [205ms, 215ms, 635ms] { Stdin.after(time, ctrl_n) }
+  screen = screen_at(2s, Script { steps: steps + [:sleep(1h)] })
+  expect screen.contains("36 good 36 bad 36 don't fit") and screen.contains("0.198 V")
+}
+
+test "a line that's half read at Ctrl-N counts in the new pass" {
+  line = frame_line(10, 0, [3700, 130])
+  screen =
+    screen_with_limits(["", ctrl_n], [:stdout("noise\n{line[..6]}"), :stdout("{line[6..]}\n")])
+  expect screen.contains("1 good 0 bad")
 }

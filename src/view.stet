@@ -35,8 +35,10 @@ table Column | title: Str | align: ui.Align {
   state      | ""         | :left
 }
 
-// Returns the alarm that the operator has just marked as seen, if any.
-pub fn show(edit picker: Picker, station: Station, now: MonotonicTime) -> LimitId? {
+pub type Request = mark_seen(LimitId) | start_pass
+
+// Returns what the operator has just asked of the station, if anything.
+pub fn show(edit picker: Picker, station: Station, now: MonotonicTime) -> Request? {
   _ = ui.every("redraw", redraw_interval)
   reception_line(station, now)
   var seen: LimitId? = none
@@ -58,7 +60,8 @@ pub fn show(edit picker: Picker, station: Station, now: MonotonicTime) -> LimitI
 
   // Ctrl-Z is ignored, since frames that piled up during a suspension would pass for new ones.
   _ = ui.is_pressed(:char('z'), mods: :ctrl)
-  seen
+  if ui.is_pressed(:char('n'), mods: :ctrl) { return :start_pass }
+  :mark_seen(try seen)
 }
 
 fn panels(
@@ -100,7 +103,7 @@ fn help_line(picker: Picker, alarms: Alarms) {
     "Enter watch  Esc clear  Tab watch list"
   }
 
-  ui.label("Ctrl-Q quit  ↑↓ choose  {keys}", style: hint)
+  ui.label("Ctrl-Q quit  ↑↓ choose  {keys}  Ctrl-N new pass", style: hint)
 }
 
 fn reception_line(station: Station, now: MonotonicTime) {

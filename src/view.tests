@@ -8,6 +8,7 @@ const down = "\x1b[B"
 const up = "\x1b[A"
 const delete = "\x1b[3~"
 const escape = "\x1b"
+const ctrl_n = "\x0e"
 
 type Screen { session: ui.Session, picker: Picker, station: Station, elapsed: Duration = 0s }
 
@@ -23,8 +24,11 @@ fn Screen.of(beacon: Beacon, size: (Int, Int) = (80, 24)) -> Screen {
 
 fn Screen.render(edit self) -> Frame {
   @session.render((edit provider) => with ui.View = edit provider {
-    seen = show(edit @picker, @station, at(@elapsed))
-    if seen is some(alarm) { @station.mark_seen(alarm) }
+    match show(edit @picker, @station, at(@elapsed)) {
+      some(:mark_seen(alarm)) => @station.mark_seen(alarm)
+      some(:start_pass) => @station.start_pass()
+      none => {}
+    }
   })
 }
 
@@ -536,4 +540,107 @@ test "only Enter in the alarms marks one, and no frame takes the focus, on any s
       }
     }
   }
+}
+
+test "Ctrl-N zeroes the counts wherever the focus is, and keeps the latest frame" {
+  var screen = Screen.of(limits_beacon())
+  screen.hear_all("10,0,3700,130 11,1,7")
+  screen.hear("12,0,3700,130*00000000")
+  screen.hear_all("13,5,1")
+  expect screen.top_line().ends_with(" 2 good  1 bad  1 don't fit the channel file")
+  _ = screen.press(each("", "\r\t") + ctrl_n)
+  expect screen.top_line().words().list().join(" ") == "Frame 11, 0s ago 0 good 0 bad"
+  screen.hear_all("14,0,3700,130")
+  expect screen.top_line().ends_with(" 1 good  0 bad")
+}
+
+// The battery's voltage is watched and low, and the focus is on its alarm, which has been seen.
+fn screen_with_seen_alarm() -> Screen {
+  var screen = Screen.of(limits_beacon())
+  screen.hear_all("10,0,3300,130")
+  _ = screen.press("volt\r\t\t\r")
+  expect screen.top_line().contains("1 alarm, 0 new") and screen.focus() == "alarms"
+  screen
+}
+
+test "Ctrl-N clears a seen alarm and leaves its list, and the watched row stays red" {
+  var screen = screen_with_seen_alarm()
+  expect not screen.press(ctrl_n).text().lower_ascii().contains("alarm")
+  expect screen.focus() == "search" and screen.top_line().ends_with(" 0 good  0 bad")
+  expect screen.words_in(red).join(" ") == "battery_voltage 6.600 V LOW 0s"
+}
+
+test "keys that come together with Ctrl-N take effect in their order" {
+  var screen = Screen.of(limits_beacon())
+  screen.hear_all("10,0,3300,130")
+  (keys, focus, query, alarms) = each(
+    ("\t\t\r{ctrl_n}boo", "search", "boo", 0),
+    ("\t\t\r\t\t\t{ctrl_n}", "search", "", 0),
+    ("\t\t\r\t\t{ctrl_n}", "watched", "", 0),
+    ("\t\t{ctrl_n}\r", "alarms", "", 1),
+  )
+  _ = screen.press("volt\r{keys}")
+  expect screen.focus() == focus and screen.picker.query == query
+  expect screen.alarm_rows().size == alarms
+}
+
+test "Ctrl-N keeps the new alarms, with the choice on its own or else the one below" {
+  var screen = Screen.of(long_names_beacon())
+  screen.hear(frame_line(0, 0, List.filled(6, 1300)))
+  (keys, chosen) = each(("", "minus_x"), (up, "plus_y"), (down, "minus_x"))
+  _ = screen.press("\t\r{down}{down}\r{keys}{ctrl_n}")
+  expect screen.top_line().contains("4 alarms, 4 new  0 good")
+  expect screen.focus() == "alarms" and screen.selection().contains(chosen)
+}
+
+test "greying goes on across Ctrl-N, and so does an age" {
+  var screen = Screen.of(limits_beacon())
+  screen.hear_all("65534,0,3700,130 65535,1,7 1,1,7")
+  screen.elapsed = 9s
+  _ = screen.press("volt\r{ctrl_n}")
+  expect screen.watch_row(0) == "battery_voltage 7.400 V 9s" and screen.grey_words().is_empty()
+  screen.hear_all("3,1,7")
+  _ = screen.press(each("", ctrl_n))
+  expect screen.grey_words().join(" ") == "battery_voltage 7.400 V 9s overdue"
+}
+
+test "after Ctrl-N, a repeated or late frame is counted, and changes nothing else" {
+  var screen = screen_with_seen_alarm()
+  _ = screen.press(ctrl_n)
+  for (frame, counts) in [("10,0,3300,130", " 1 good"), ("8,0,3700,130", " 2 good")] {
+    screen.hear_all(frame)
+    expect screen.top_line().contains(counts) and screen.alarm_rows().is_empty()
+    expect screen.watch_row(0) == "battery_voltage 6.600 V LOW 0s"
+  }
+}
+
+test "Ctrl-N leaves the search, its choice, the watch list and the focus alone" {
+  var screen = Screen.of(limits_beacon())
+  searching = screen.press("boot\rbat{down}").runs()
+  expect screen.press(ctrl_n).runs() == searching and screen.focus() == "search"
+  expect screen.picker.query == "bat" and screen.picker.selected_match == 1
+  expect screen.top_line().starts_with("Waiting for a frame")
+  _ = screen.press("\t{ctrl_n}")
+  expect screen.focus() == "watched" and screen.watch_row(0) == "boot_count - waiting"
+}
+
+test "Ctrl-N isn't taken for a step down any list" {
+  var screen = Screen.of(long_names_beacon())
+  screen.hear(frame_line(0, 0, List.filled(6, 1300)))
+  _ = screen.press("\r\r" + each("", "\t{up}", "\t\t"))
+  before = copy screen.picker
+  _ = screen.press(ctrl_n)
+  expect screen.picker == before and screen.top_line().ends_with(" 0 good  0 bad")
+}
+
+test "the help line is whole in 80 columns, wherever the focus is" {
+  var screen = Screen.of(limits_beacon())
+  screen.hear_all("10,0,3300,130")
+  (keys, help) = each(
+    ("", "Enter watch  Esc clear  Tab alarms"),
+    ("volt\r", "Enter watch  Esc clear  Tab watch list"),
+    ("volt\r\t", "Delete remove  Tab alarms"),
+    ("volt\r\t\t", "Enter mark as seen  Tab search"),
+  )
+  expect screen.press(keys).text().lines()[23] == "Ctrl-Q quit  ↑↓ choose  {help}  Ctrl-N new pass"
 }
