@@ -356,3 +356,9 @@ test "a line that's half read at Ctrl-N counts in the new pass" {
     screen_with_limits(["", ctrl_n], [:stdout("noise\n{line[..6]}"), :stdout("{line[6..]}\n")])
   expect screen.contains("1 good 0 bad")
 }
+
+test "Ctrl-N isn't lost as the last alarm goes from under the focus" {
+  time = each(1050ms, 1100ms, 1150ms)
+  screen = screen_after_race("volt\r\t\t\r", "2,0,3700,130", "{ctrl_n}boo", time)
+  expect screen.contains("ago 0 good") and screen.contains("│boo ")
+}

@@ -644,3 +644,29 @@ test "the help line is whole in 80 columns, wherever the focus is" {
   )
   expect screen.press(keys).text().lines()[23] == "Ctrl-Q quit  ↑↓ choose  {help}  Ctrl-N new pass"
 }
+
+test "Ctrl-N is never lost, whatever has come since the last redraw, on any size of screen" (
+  moves: Moves,
+  columns: u8,
+  rows: u8,
+) {
+  var screen = Screen.of(limits_beacon(), (columns, rows % 40))
+  screen.hear_all("0,0,3000,130")
+  for index, move in moves {
+    focus = screen.focus()
+    if screen.session.has_quit() { return }
+    match move {
+      :event(choice) => {
+        events = screen.session.active_events()
+        screen.session.send_event(events[choice % events.size])
+      }
+      :frame(voltage, temperature) => {
+        screen.hear_all("{2 * index + 2},0,{3000 + 600 * Int(voltage % 4)},{temperature} 0,9")
+        new_count = screen.station.alarms.new_count()
+        _ = screen.press(ctrl_n)
+        expect screen.station.counts.good == 0 and screen.station.alarms.listed.size == new_count
+        expect screen.focus() == if focus == "alarms" and new_count == 0 { "search" } else { focus }
+      }
+    }
+  }
+}

@@ -15,7 +15,7 @@ import zlib
 
 SLOTS = 16384
 PATIENCE = 30
-CTRL_C, CTRL_L, CTRL_Q = b"\x03", b"\x0c", b"\x11"
+CTRL_C, CTRL_L, CTRL_N, CTRL_Q = b"\x03", b"\x0c", b"\x0e", b"\x11"
 END = b"\x1b[F"
 LEAVE_FULL_SCREEN = b"\x1b[?1049l"
 
@@ -154,6 +154,19 @@ def test_one_frame_raises_an_alarm_for_each_of_many_channels():
     viewer.quit()
 
 
+def test_a_new_pass_among_many_alarms():
+    count = 100_000
+    write_limits("wide.json", [[f"probe_{position:05}" for position in range(count)]])
+    with open("low.txt", "w") as file:
+        file.write(frame_line("0,0" + ",4" * count))
+
+    viewer = Viewer("cat low.txt", "wide.json")
+    viewer.wait_for(f"{count} alarms, {count} new 1 good")
+    os.write(viewer.keyboard, b"\t\r" + END + b"\r" + CTRL_N)
+    viewer.wait_for(f"{count - 2} alarms, {count - 2} new 0 good")
+    viewer.quit()
+
+
 def test_a_long_message_leaves_the_viewer_idle():
     viewer = Viewer("(printf binary; head -c 1000000 /dev/zero; echo) >&2; sleep 100")
     viewer.wait_for("binary")
@@ -222,6 +235,7 @@ for test in [
     test_keys_work_in_a_flood,
     test_every_limit_of_the_longest_cycle_is_broken,
     test_one_frame_raises_an_alarm_for_each_of_many_channels,
+    test_a_new_pass_among_many_alarms,
     test_a_long_message_leaves_the_viewer_idle,
     test_no_process_is_left_behind,
     test_every_way_out_stops_the_demodulator,
