@@ -79,6 +79,7 @@ pub data AlarmRow {
 
 pub fn Station.new(beacon: Beacon) -> Station {
   claim result.beacon == beacon and result.telemetry == Telemetry.new(beacon)
+  claim result.counts == Counts { good: 0, bad_checksum: 0, misfit: 0 }
   claim result.alarms.listed.is_empty() and result.alarming_frames.window == 2 * beacon.cycle.size
   claim every number: Int, frame: Frame { not result.alarming_frames.has(number, frame) }
 
@@ -175,6 +176,21 @@ pub fn Station.hear(edit self, line: [u8], now: MonotonicTime) {
     }
   }
 
+  // A limit with no alarm gets one exactly if this frame breaks it and isn't a repeat, whatever
+  // value is showing. That alarm is new, and starts from this frame's value.
+  claim every frame: Frame, id: LimitId {
+    if @is_good(line, frame) and not (old @alarms).listed.has(id) {
+      spec is_repeat = (old @alarming_frames).has((old @telemetry).number_for(frame, now), frame)
+      if @breaks(frame, id) and not is_repeat {
+        @alarms.listed.get(id) is some(alarm)
+          and not alarm.is_seen
+          and alarm.worst == @carried(frame, id.channel)
+      } else {
+        not @alarms.listed.has(id)
+      }
+    }
+  }
+
   // A worst value is the one that it was, or else this frame's for that channel, outside that
   // limit.
   claim every frame: Frame, id: LimitId {
@@ -250,6 +266,13 @@ fn Station.check_limits(edit self, number: Int, frame: Frame, now: MonotonicTime
     }
   }
 
+  // A repeat raises no alarm.
+  claim every id: LimitId {
+    if (old @alarming_frames).has(number, frame) and not (old @alarms).listed.has(id) {
+      not @alarms.listed.has(id)
+    }
+  }
+
   claim every other_number: Int, other: Frame {
     if @alarming_frames.has(other_number, other) {
       (old @alarming_frames).has(other_number, other) or (other_number == number and other == frame)
@@ -290,6 +313,22 @@ pub fn Station.mark_seen(edit self, id: LimitId) {
 
 // An alarm that hasn't been seen stays, since its reading would otherwise be lost.
 pub fn Station.start_pass(edit self) {
+  claim @counts == Counts { good: 0, bad_checksum: 0, misfit: 0 }
+
+  // Every seen alarm goes, whatever its value is, and the others are just as they were.
+  claim every id: LimitId {
+    spec before = (old @alarms).listed.get(id)
+    if before?.is_seen == true {
+      not @alarms.listed.has(id)
+    } else {
+      @alarms.listed.get(id) == before
+    }
+  }
+
+  // Nothing else changes, so no bell is due that wasn't, and a repeat is still a repeat.
+  claim @alarms.raised_count == old @alarms.raised_count
+  claim identical(self, Station { ..old self, counts: @counts, alarms: @alarms })
+
   @counts = Counts {}
   @alarms.clear_seen()
 }
