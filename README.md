@@ -46,6 +46,11 @@ A reading outside a limit rings the bell and raises an alarm, unless its channel
 
 An alarm goes once you've marked it as seen and its present value is back within that limit, in either order. Alarms aren't saved.
 
+## A new pass
+Press Ctrl-N when the satellite rises again. The top line's counts go back to zero, and the alarms that you've marked as seen are cleared, even if their values are still outside their limits. The next reading outside such a limit raises a new alarm, with the bell. The watch list, its values and your search stay as they are.
+
+An alarm that's still `new` stays listed, so that no reading outside its limits is lost. To clear it too, mark it as seen before you press Ctrl-N.
+
 ## Frames
 The demodulator prints one line for each frame, and has to flush it at once:
 
@@ -57,9 +62,9 @@ The top line counts a line as bad if its checksum is wrong or missing. The lates
 
 ## What's proved
 From a line to the values:
-- A line whose checksum fails changes no value, age or greying. Nor does a line that's too long or doesn't fit the channel file, a message from the demodulator, or its exit.
+- A line whose checksum fails changes no value, age or greying. Nor does a line that's too long or doesn't fit the channel file, a message from the demodulator, its exit, or a new pass.
 - Every good line is read as exactly the frame that it carries. Its readings replace those of its own slot and no other, unless that slot already has the same counter and readings, or a counter that's later by less than two cycles.
-- Each line adds one to the right count: good, bad or not fitting. Nothing else changes a count.
+- The counts start at zero, and each line adds one to the right one: good, bad or not fitting. A new pass puts them back to zero, and nothing else changes them.
 - A frame whose counter is up to half a lap past the latest always gives its slot fresh values, at the wrap too. So does any frame that ends a silence of two cycles and half a period.
 - Each channel's value is exactly its own reading under the formula above. That arithmetic can't overflow or round, and the value's text has every digit.
 - A value's age is the time since its frame was read.
@@ -72,10 +77,12 @@ Greying:
 Limits and alarms:
 - A value is compared with a limit exactly, whatever places each has.
 - After a good frame, each reading that's outside a limit has an alarm whose worst value is at least that bad. The one exception is a repeat: a frame that has already been heard with the same slot, readings and counter, in the same lap of the counter and with no restart noticed between.
-- Until an alarm is marked as seen, it stays listed and new, and its worst value gets no better. Marking one changes no other.
+- Until an alarm is marked as seen, it stays listed and new, and its worst value gets no better. That holds across a new pass too. Marking one changes no other.
 - A worst value is one that a good frame carried for that channel, outside that limit.
-- Only a good frame, or marking an alarm as seen, raises, changes or ends one. So a line whose checksum fails never does, and nor does a silence, a message or the demodulator's exit.
+- Only a good frame, marking an alarm as seen, or a new pass raises, changes or ends one. So a line whose checksum fails never does, and nor does a silence, a message or the demodulator's exit.
 - Marking an alarm ends it exactly if its present value is within the limit. After that, a frame that isn't a repeat ends it exactly if it's for that slot and leaves the value within the limit.
+- A new pass clears exactly the seen alarms, and raises none. It changes nothing else that has been heard but the counts, so later values, ages, greying and repeats go as they would have.
+- A limit with no alarm, such as one that has been cleared, gets one exactly when a good frame that isn't a repeat has a reading outside it. That alarm is new, and that reading is its worst value.
 
 However the view ends, short of a crash, the program goes on to stop the demodulator. That it does stop is only tested.
 
@@ -86,6 +93,7 @@ However the view ends, short of a crash, the program goes on to stop the demodul
 - Reading the channel file, though the digits and places of a resolution or a limit are proved to be those of its text.
 - The search and the screen: that each row has its own channel's value, age, color and word, that a watched value with no room ends in "…", and that a name with no room loses its middle.
 - The alarm list: its order, its rows, the count, the focus and the choice, and that only Enter marks an alarm as seen, and only the chosen one.
+- That Ctrl-N starts a new pass wherever the focus is, and leaves the search, the watch list and the demodulator alone.
 - The bell, and that every repeat within two cycles is recognized.
 - Whole runs of alarms with late, repeated and damaged frames, against a model that forgets no frame.
 - The signals that stop the demodulator, the exit codes, and getting the terminal back.
