@@ -65,24 +65,29 @@ From a line to the values:
 - A line whose checksum fails changes no value, age or greying. Nor does a line that's too long or doesn't fit the channel file, a message from the demodulator, its exit, or a new pass.
 - Every good line is read as exactly the frame that it carries. Its readings replace those of its own slot and no other, unless that slot already has the same counter and readings, or a counter that's later by less than two cycles.
 - The counts start at zero, and each line adds one to the right one: good, bad or not fitting. A new pass puts them back to zero, and nothing else changes them.
-- A frame whose counter is up to half a lap past the latest always gives its slot fresh values, at the wrap too. So does any frame that ends a silence of two cycles and half a period.
+- A frame whose counter is 1 to 32,768 past the latest always gives its slot fresh values, at the wrap too. So does any frame that ends a silence of two cycles and half a period.
 - Each channel's value is exactly its own reading under the formula above. That arithmetic can't overflow or round, and the value's text has every digit.
 - A value's age is the time since its frame was read.
 
 Greying:
-- A value is overdue once two full cycles have passed since its frame, by the counter or, in a silence, by the clock. It isn't overdue before that, and neither waiting nor another slot's frame brings it back.
-- Over a whole run, a value is grey exactly when the beacon has since sent two frames for its slot, whichever frames are lost and however often the counter wraps. That's proved for frames that come in order and less than half a period late, with their slots turning evenly, and at the times when the next frame is awaited, in the half period after it's due.
-- A late or repeated frame never replaces a newer value, if it's within two cycles of the latest both by its counter and by the clock. Beyond that it can't be told from a restart. A repeat has to have the same readings.
+- A value is overdue once two full cycles have passed since its frame. The counter measures that, or in a silence the clock, which allows half a period more. It isn't overdue sooner, unless the beacon seems to have restarted (see below).
+- Neither waiting nor another slot's frame brings an overdue value back.
+- Over a whole run, a value is grey exactly when the beacon has since sent two frames for its slot, whichever frames are lost and however often the counter wraps. This assumes that the slots turn evenly, and that frames come in order and less than half a period late. It covers the half period after each frame is due, until that frame comes.
+- A late or repeated frame never replaces a newer value, unless it's taken for a restart.
 
 Limits and alarms:
 - A value is compared with a limit exactly, whatever places each has.
-- After a good frame, each reading that's outside a limit has an alarm whose worst value is at least that bad. The one exception is a repeat: a frame that has already been heard with the same slot, readings and counter, in the same lap of the counter and with no restart noticed between.
+- After a good frame, each reading that's outside a limit has an alarm whose worst value is at least that bad. The one exception is a repeat.
 - Until an alarm is marked as seen, it stays listed and new, and its worst value gets no better. That holds across a new pass too. Marking one changes no other.
 - A worst value is one that a good frame carried for that channel, outside that limit.
 - Only a good frame, marking an alarm as seen, or a new pass raises, changes or ends one. So a line whose checksum fails never does, and nor does a silence, a message or the demodulator's exit.
 - Marking an alarm ends it exactly if its present value is within the limit. After that, a frame that isn't a repeat ends it exactly if it's for that slot and leaves the value within the limit.
 - A new pass clears exactly the seen alarms, and raises none. It changes nothing else that has been heard but the counts, so later values, ages, greying and repeats go as they would have.
 - A limit with no alarm, such as one that has been cleared, gets one exactly when a good frame that isn't a repeat has a reading outside it. That alarm is new, and that reading is its worst value.
+
+Repeats and restarts limit the rules for greying and alarms:
+- A repeat has the same counter, slot and readings as a frame heard in the last two cycles, with no restart noticed since. So a beacon that restarts that soon, and sends the very same frame, raises no alarm. It's proved that no other frame is taken for a repeat, but only tested that every repeat is recognized.
+- A frame is taken for a restart if its counter is two cycles or more behind the latest, or if its slot already has that counter with other readings. So is one that isn't ahead of the latest after a silence of two cycles. Even if it's really an old frame, its values are shown as new and can raise an alarm again, and the other values normally go grey at once.
 
 However the view ends, short of a crash, the program goes on to stop the demodulator. That it does stop is only tested.
 
@@ -94,7 +99,7 @@ However the view ends, short of a crash, the program goes on to stop the demodul
 - The search and the screen: that each row has its own channel's value, age, color and word, that a watched value with no room ends in "…", and that a name with no room loses its middle.
 - The alarm list: its order, its rows, the count, the focus and the choice, and that only Enter marks an alarm as seen, and only the chosen one.
 - That Ctrl-N starts a new pass wherever the focus is, and leaves the search, the watch list and the demodulator alone.
-- The bell, and that every repeat within two cycles is recognized.
+- The bell.
 - Whole runs of alarms with late, repeated and damaged frames, against a model that forgets no frame.
 - The signals that stop the demodulator, the exit codes, and getting the terminal back.
 - Whole runs with late, repeated and damaged frames, against a model that counts every miss, at any frame period and with up to seven slots.
