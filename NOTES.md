@@ -1,7 +1,7 @@
 # Notes
 
 ## Open questions
-- **Should Ctrl-N also clear an alarm that I haven't marked as seen?** The ticket for a new pass clears the alarms left over from the last one, but rule 7 keeps each listed until I've marked it, and the ticket doesn't change that rule. So Ctrl-N clears only the seen ones. A new one stays, and there's no bell if this pass breaks its limit again. To clear it, mark it and then press Ctrl-N. Clearing them all would need an exception in rule 7, and could lose a dip that came just before the key.
+None.
 
 ## Rules that must always hold
 1. A frame whose checksum fails never changes a value that I see.
@@ -10,7 +10,7 @@
 4. A value is my raw reading with its scale and offset applied, and no digit of its resolution is lost.
 5. A reading only ever shows under its own channel, and a frame that's less than two cycles late never replaces a newer value.
 6. When I quit, the demodulator stops and I get my terminal back.
-7. No reading outside its limits is lost, however briefly it lasted: its alarm stays listed, with a worst value at least that bad, until I've marked that alarm as seen.
+7. No reading outside its limits is lost, however briefly it lasted: its alarm stays listed, with a worst value at least that bad, until I've marked that alarm as seen. So Ctrl-N keeps the alarms that I haven't marked.
 8. An alarm's worst value is one that a good frame carried for that channel, outside that limit. A frame whose checksum fails never raises, changes or ends an alarm.
 9. Starting a new pass changes no value, age or greying, then or later.
 10. The counts are exactly the lines read since I last pressed Ctrl-N, or since the start if I haven't.
