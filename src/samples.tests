@@ -50,6 +50,16 @@ pub fn long_names_beacon() -> Beacon {
   Beacon { frame_period_ms: 60_000, cycle: [channels] }
 }
 
+// A channel whose value is its raw reading.
+pub fn plain_channel(name: Str) -> Channel {
+  Channel { name, scale: 1, offset: 0, resolution: Resolution { digits: 1, places: 0 } }
+}
+
+// One slot has a plain channel for each name.
+pub fn named_beacon(names: [Text]) -> Beacon {
+  Beacon { frame_period_ms: 60_000, cycle: [names.map(name => plain_channel(name))] }
+}
+
 // Each slot has two channels, whose values are their raw readings.
 pub fn plain_beacon(slot_count: Size, frame_period_ms: PeriodMs) -> Beacon {
   resolution = Resolution { digits: 1, places: 0 }

@@ -1,7 +1,8 @@
 // A Session runs the view with no terminal.
 import extra/tui { Frame }
 import ./samples {
-  at, frame_line, limits_beacon, long_name_endings, long_names_beacon, small_beacon, with_checksum,
+  at, frame_line, limits_beacon, long_name_endings, long_names_beacon, named_beacon, small_beacon,
+  with_checksum,
 }
 
 const down = "\x1b[B"
@@ -70,6 +71,32 @@ test "Enter watches the best match, once, in the order picked" {
   expect watched_after("temp\rbvolt\rtemp\r") == ["panel_temp", "battery_voltage"]
   expect watched_after("cur batt\r") == ["battery_current"]
   expect watched_after("zz\r").is_empty()
+}
+
+fn Screen.match_names(self) -> List<Text> {
+  @picker.matches.map(id => @station.beacon.channel(id).name)
+}
+
+test "a whole name is the first match, and Enter watches it" {
+  cells: List<Text> = [
+    "Battery 1 Cell 1", "Battery 1 Cell 2", "Battery 2 Cell 1", "Battery 2 Cell 2",
+  ]
+  var screen = Screen.of(named_beacon(cells))
+  screen.hear_all("1,0,11,12,21,22")
+  _ = screen.press(each("Battery 2 Cell 2", " Battery 2 Cell 2  "))
+  expect screen.match_names() == ["Battery 2 Cell 2", "Battery 1 Cell 2", "Battery 2 Cell 1"]
+  _ = screen.press("\rbattery 2 cell 1\r")
+  expect screen.watch_row(0) == "Battery 2 Cell 2 22 0s"
+  expect screen.watch_row(1) == "Battery 2 Cell 1 21 0s"
+}
+
+test "a whole name comes before one that differs by case" {
+  var screen = Screen.of(named_beacon(["T1", "t1"]))
+  screen.hear_all("1,0,1,2")
+  _ = screen.press("t1")
+  expect screen.match_names() == ["t1", "T1"]
+  _ = screen.press("\r")
+  expect screen.watch_row(0) == "t1 2 0s"
 }
 
 test "the arrows choose another match, and typing goes back to the best" {
