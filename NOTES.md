@@ -14,6 +14,7 @@ None.
 8. An alarm's worst value is one that a good frame carried for that channel, outside that limit. A frame whose checksum fails never raises, changes or ends an alarm.
 9. Starting a new pass changes no value, age or greying, then or later.
 10. The counts are exactly the lines read since I last pressed Ctrl-N, or since the start if I haven't.
+11. Typing a channel's exact name and Enter watches that channel.
 
 ## Other rules
 - Slots pass while nothing is heard. In a silence, a slot has passed once its frame is half a period late.
@@ -31,6 +32,7 @@ None.
 - If the demodulator exits, the screen says so and the values stay, going grey in their time. It isn't restarted.
 - At the end, the demodulator and all that it started get SIGTERM, and SIGKILL two seconds later. So does whatever it leaves running if it exits first, so a script has to wait for its programs.
 - Ctrl-Z does nothing, since frames that piled up during a suspension would pass for new ones.
+- In the search, a name that's just what was typed comes first, then any that differ from it only in the case of A to Z, and then the other matches. Spaces around the text or a name only count between names that differ in nothing else. A capital letter makes the search heed case, so `T1` doesn't find `t1`.
 - The watch list is in the order picked, has each channel once, and isn't saved.
 - A limit is a JSON number of at most 18 digits, with no exponent, and every zero counts as a digit. It's compared exactly, and a value that equals it is within it. A limit in quotes, a null, or a low above the high makes a bad channel file.
 - Every good frame is checked against the limits of all its channels, even one that's too late to show. A late or repeated frame doesn't count if one with its counter, slot and readings has been heard, even before a Ctrl-N. But once a restart has been noticed, a frame from before it counts again.

@@ -20,8 +20,28 @@ pub fn Picker.search(edit self, beacon: Beacon, query: Str) {
   ids = beacon.channel_ids()
   names: List<Text> = ids.map(id => beacon.channel(id).name)
   @query = query
-  @matches = fuzzy.query(query).best_match_indexes(names, names.size).map(index => ids[index])
+  var found = fuzzy.query(query).best_match_indexes(names, names.size)
+
+  // A fuzzy score ignores the order of words, and often case, so it can't tell the whole name.
+  found.sort_by_int(index => Int(likeness(names[index], query)))
+  @matches = found.map(index => ids[index])
   @selected_match = 0
+}
+
+// The best comes first.
+type Likeness = exact | but_for_outer_spaces | but_for_case | partial
+
+fn likeness(name: Str, query: Str) -> Likeness {
+  (bare_name, bare_query) = (name.trim_chars(" "), query.trim_chars(" "))
+  if name == query {
+    :exact
+  } else if bare_name == bare_query {
+    :but_for_outer_spaces
+  } else if bare_name.equals_no_case_ascii(bare_query) {
+    :but_for_case
+  } else {
+    :partial
+  }
 }
 
 // Adds the highlighted match to the watch list, unless it's there already, and clears the query for
