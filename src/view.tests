@@ -1,8 +1,8 @@
 // A Session runs the view with no terminal.
 import extra/tui { Frame }
 import ./samples {
-  at, frame_line, limits_beacon, long_name_endings, long_names_beacon, named_beacon, small_beacon,
-  with_checksum,
+  at, frame_line, limits_beacon, long_name_endings, long_names_beacon, named_beacon, plain_channel,
+  small_beacon, with_checksum,
 }
 
 const down = "\x1b[B"
@@ -202,6 +202,74 @@ test "a value that can't fit ends in an ellipsis, so it never passes for another
   shown = text.words().first_where(word => word.starts_with("-1")) else panic("there's no value")
   whole = "-18446744073709551.616"
   expect shown == whole or (shown.strip_suffix("…") is some(start) and whole.starts_with(start))
+}
+
+// Returns the lines inside the panel that has this title, without its scrollbar.
+fn Screen.panel_lines(edit self, title: Str) -> List<Text> {
+  lines = @render().text().lines().map(line => copy line)
+  top = lines.find_where(line => line.contains("╭ {title} ")) else return []
+  var inside = List<Text>()
+  for line in lines[top + 1..] {
+    if not line.starts_with("│") { break }
+    (left, right) = line.cut_text("││")
+    own = if title == "Watching" { right else left } else { left }
+    inside.push(own.replace("│", "").replace("┃", "").trim_end())
+  }
+
+  inside
+}
+
+// Returns the words of each row in the watch list or the alarms, however many lines it takes.
+fn Screen.rows_in(edit self, title: Str) -> List<Text> {
+  var rows = List<Text>()
+  for line in @panel_lines(title) {
+    if line.is_empty() or line.starts_with("Channel ") { continue }
+    words = line.words().list().join(" ")
+    is_continued = line[0] is ' ' | '-' | '0'..='9'
+    if is_continued and edit rows.last() is some(row) {
+      row.add(" {words}")
+    } else {
+      rows.push(words)
+    }
+  }
+
+  rows
+}
+
+test "a long unit leaves every row its name" {
+  var beacon = limits_beacon()
+  beacon.cycle[1].push(Channel {
+    ..plain_channel("onboard_clock"),
+    unit: "seconds since 1970-01-01",
+  })
+
+  var screen = Screen.of(beacon)
+  _ = screen.press("\r\r\r\r")
+  screen.hear_all("10,0,3700,130 11,1,7,1799330000 15,1,7,1799330240")
+  expect screen.rows_in("Watching") == [
+    "battery_voltage 7.400 V 0s overdue",
+    "battery_temp 25.0 °C 0s overdue",
+    "boot_count 7 0s",
+    "onboard_clock 0s 1799330240 seconds since 1970-01-01",
+  ]
+  expect screen.grey_words().join(" ") == screen.rows_in("Watching")[..2].join(" ")
+}
+
+const wide_file = """
+  \{"frame_period_ms": 60000, "cycle": [
+    [\{"name": "wide_counter", "unit": "V", "scale": 2147483647, "offset": 0,
+      "resolution": 0.999999999, "high": 1}],
+    []
+  ]}
+  """
+
+const wide_value = "19807040599535671740041015769.616271871"
+
+test "a wide value leaves its row the name, the limit, the age and the word overdue" {
+  var screen = Screen.of(Beacon.parse(wide_file))
+  _ = screen.press("\r")
+  screen.hear_all("10,0,9223372036854775807 15,1")
+  expect screen.rows_in("Watching") == ["wide_counter HIGH 0s overdue {wide_value} V"]
 }
 
 type Action = watch(channel: u8) | unwatch(row: u8) | hear(raw: u8) | lose
