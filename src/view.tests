@@ -4,6 +4,7 @@ import ./samples {
   at, frame_line, limits_beacon, long_name_endings, long_names_beacon, named_beacon, plain_channel,
   small_beacon, with_checksum,
 }
+import ./units { Limit, Resolution }
 
 const down = "\x1b[B"
 const up = "\x1b[A"
@@ -270,6 +271,82 @@ test "a wide value leaves its row the name, the limit, the age and the word over
   _ = screen.press("\r")
   screen.hear_all("10,0,9223372036854775807 15,1")
   expect screen.rows_in("Watching") == ["wide_counter HIGH 0s overdue {wide_value} V"]
+}
+
+// The sizes of one channel's parts. Any value above 0 is outside its limit, if it has one.
+data Shape { name: u8, unit: u8, is_wide: Bool, raw: Int, scale: i32, places: u8, has_high: Bool }
+
+type Shapes = List<Shape> where 1 <= it.size <= 12
+
+// Each name starts with a letter of its own.
+fn Shape.channel(self, position: Size) -> Channel {
+  (name_letter, unit_letter) = if @is_wide { ("電", "度") } else { ("n", "u") }
+  Channel {
+    name: "{Char(u8(97 + position))}{name_letter.repeat(@name % 60)}",
+    unit: unit_letter.repeat(@unit % 70),
+    scale: @scale,
+    offset: 0,
+    resolution: Resolution { digits: 999_999_999, places: @places % 80 },
+    high: if @has_high { Limit { value: Value { digits: 0, places: 0 } } } else { none },
+  }
+}
+
+// All of the channels are watched, and have been heard.
+fn Screen.watching(shapes: [Shape], size: (Int, Int)) -> Screen {
+  channels = List.filled_by(shapes.size, position => shapes[position].channel(position))
+  var screen = Screen.of(Beacon { frame_period_ms: 60_000, cycle: [channels] }, size)
+  screen.hear(frame_line(0, 0, shapes.map(shape => shape.raw)))
+  _ = screen.press("\r".repeat(shapes.size))
+  screen
+}
+
+// The word is the text, or else its start and an ellipsis.
+fn is_cut_from(word: Str, text: Str) -> Bool {
+  word == text or (word.strip_suffix("…") is some(start) and text.starts_with(start))
+}
+
+// Checks every row in view, and that the chosen one is among them.
+fn Screen.expect_complete_rows(edit self) {
+  rows = @rows_in("Watching")
+  top = @render().text().lines().first_where(line => line.contains("╭ Watching"))
+    else panic("it's there")
+  list_columns = tui.display_width(top.cut_text("╭ Watching").1 else "") + " Watching".size - 2
+  expect rows.any(row => row[0] == 97 + @picker.selected_watched)
+  for row in rows {
+    expect 'a' <= row[0] <= 'l'
+    id = @picker.watched[row[0] - 97]
+    channel = @station.beacon.channel(id)
+    reading = @station.reading(id, at(@elapsed)) else panic("it has been heard")
+    words = row.words().list()
+    expect words[0] == channel.name or tui.display_width(words[0].replace("…", "")) >= 12
+    value = reading.value.text()
+    if value.size <= list_columns {
+      expect words.has(value)
+    } else {
+      expect words.any(word => word.size > list_columns and is_cut_from(word, value))
+    }
+
+    expect words.has(age_text(reading.age)) and words.has("overdue") == reading.is_overdue
+    expect words.has("HIGH") == (reading.outside is not none)
+    expect channel.unit.is_empty() or words.any(word => is_cut_from(word, channel.unit))
+  }
+}
+
+test "from 60 columns up, each watched row in view has all its parts, whatever their sizes" (
+  shapes: Shapes,
+  columns: u8,
+  rows: u8,
+  seconds: u16,
+) {
+  var screen = Screen.watching(shapes, (60 + columns % 60, 24 + rows % 12))
+  screen.elapsed = 1s * seconds
+  _ = screen.press("\t")
+  for key in [up, down] {
+    for _ in shapes {
+      screen.expect_complete_rows()
+      _ = screen.press(key)
+    }
+  }
 }
 
 type Action = watch(channel: u8) | unwatch(row: u8) | hear(raw: u8) | lose
