@@ -41,7 +41,10 @@ None.
 - A line that's only partly read at Ctrl-N counts in the new pass.
 - Only the raising of an alarm rings the bell, and alarms between two redraws share a ring.
 - An alarm never takes the focus. The alarm list stays at its top whenever the focus is elsewhere. In it, the choice stays on its alarm, or if that goes, moves to the row below or else to the last. If the list empties, even between two redraws, the focus goes to the search.
-- The Alarms panel is below the others, and takes up to half of their rows, or a third when they're stacked. If its values would leave under four columns for a name, each alarm takes three lines.
+- The Alarms panel is below the others, and takes up to half of their rows, or a third when they're stacked.
+- From 60 columns up, a watched row has its name, all of its digits, its `LOW` or `HIGH`, its age and its "overdue". A shortened name keeps at least 12 columns.
+- A row that would crowd out the names is spread: its values go on indented lines below its name, in the watch list and in the alarms. A long unit may be cut there, marked by "…". A value is only cut if it's wider than its panel, not counting the border and the scrollbar.
+- A list shows only whole rows, unless the chosen row is taller than the list.
 - A name that doesn't fit loses its middle, marked by "…".
 - A cycle has at most 16,384 slots, and a frame period is from 1 ms to a day. A scale is a signed 32-bit integer, and a raw reading or an offset a 64-bit one. A resolution has no exponent, and at most nine significant digits. A line over 1 MiB, with its ending, counts as bad.
 - The exit code is 0 after Ctrl-Q, 130 after Ctrl-C, 2 for a bad command line or channel file, and 1 if there's no terminal or the demodulator can't start.

@@ -1,49 +1,80 @@
 // The panel that lists the alarms.
 part of view
 
-table AlarmColumn | title: Str | align: ui.Align {
-  channel         | "Channel"  | :left
-  limit           | ""         | :left
-  worst           | "Worst"    | :right
-  present         | "Now"      | :right
-  unit            | ""         | :left
-  overdue         | ""         | :left
-  age             | "Since"    | :right
-  state           | ""         | :left
+// The columns after the name, with the least width of each.
+table AlarmColumn | title: Str | align: ui.Align | width: Size   | is_status: Bool {
+  limit           | ""         | :left           | "HIGH".size   | true
+  worst           | "Worst"    | :right          | "Worst".size  | false
+  present         | "Now"      | :right          | "Now".size    | false
+  unit            | ""         | :left           | 0             | false
+  overdue         | ""         | :left           | 0             | false
+  age             | "Since"    | :right          | "59m59s".size | true
+  state           | ""         | :left           | "seen".size   | true
 }
 
-// The rows that the border and the headings take, and the columns that the border takes.
-const frame_rows = 3
-const frame_columns = 2
+// The list as it's laid out for one pass, in the most room that it may take.
+type AlarmList { selected: Size, room: Room, table: Table }
 
-// If the values would leave less than this for the name, each alarm is spread over three lines.
-const min_name_columns = 4
-
-// Returns the alarm that the operator has just marked as seen, if any.
-fn alarm_panel(
+// Returns none if there's no panel to show.
+fn AlarmList.new(
   edit picker: Picker,
   station: Station,
   now: MonotonicTime,
-  columns: Size,
-  max_rows: Size,
-) -> LimitId? {
+  room: Room,
+) -> AlarmList? {
   alarms = station.alarms
 
   // A key goes to the panel that was last shown, so one that has just emptied lasts for one more
   // pass.
   if alarms.listed.is_empty() and picker.selected_alarm is none { return none }
   selected = follow_selection(edit picker, alarms)
+  var table = Table.new(room, AlarmColumn.all.map(column => lists.Column {
+    title: column.title,
+    align: column.align,
+    width: column.width,
+    is_status: column.is_status,
+  }))
 
   // The selected row is always in view, so no others than these can be.
-  (first, end) = (max(selected - max_rows, 0), min(selected + max_rows + 1, alarms.listed.size))
-  nearby = List.filled_by(end - first, offset => station.alarm_row(first + offset, now))
-  needed = frame_columns + AlarmColumn.all.sum(column => alarm_column_width(column, nearby) + 1)
-  is_spread = needed > columns
-  lines = if is_spread { 3 * alarms.listed.size } else { alarms.listed.size }
+  for row in max(selected - room.lines, 0)..min(selected + room.lines, alarms.listed.size) {
+    shown = station.alarm_row(row, now)
+    table.make_room(shown.channel.name, alarm_cells(shown))
+  }
 
+  AlarmList { selected, room, table }
+}
+
+// Returns the rows that the panel takes, with its border and its heading.
+fn AlarmList.panel_rows(self, station: Station, now: MonotonicTime) -> Size {
+  var lines = 1
+  for row in 0..station.alarms.listed.size {
+    if lines >= @room.lines { break }
+    lines += @lines(station.alarm_row(row, now)).size
+  }
+
+  border + min(lines, @room.lines)
+}
+
+// Returns the alarm that the operator has just marked as seen, if any.
+fn AlarmList.panel(
+  self,
+  edit picker: Picker,
+  station: Station,
+  now: MonotonicTime,
+  columns: Size,
+  rows: Size,
+) -> LimitId? {
+  alarms = station.alarms
   var seen: LimitId? = none
-  ui.panel("Alarms", :fill, :fixed(frame_rows + min(lines, max(max_rows - frame_rows, 1))), () => {
-    row = alarm_table(station, now, selected, nearby, is_spread)
+  ui.panel("Alarms", :fixed(columns), :fixed(rows), () => {
+    row = lists.show(
+      "alarms",
+      alarms.listed.size,
+      @selected,
+      room_in(columns, rows),
+      @table.heading(),
+      index => @lines(station.alarm_row(index, now)),
+    )
 
     // Each handler that's offered a key takes a pass, and the selection may move on in any of them.
     // So this one comes first.
@@ -56,7 +87,7 @@ fn alarm_panel(
     if is_marked and picker.selected_alarm == alarm.serial { seen = id }
 
     // A click moves the selection in one pass, and the focus only after the next.
-    has_just_moved = ui.has_changed("selected row", "{selected}") or row != selected
+    has_just_moved = ui.has_changed("selected row", "{@selected}") or row != @selected
     is_entered = ui.has_focus("alarms") or (row > 0 and has_just_moved)
     picker.selected_alarm = if is_entered { alarm.serial } else { none }
   })
@@ -73,72 +104,37 @@ fn follow_selection(edit picker: Picker, alarms: Alarms) -> Size {
   0
 }
 
-// Returns the selected row.
-fn alarm_table(
-  station: Station,
-  now: MonotonicTime,
-  selected: Size,
-  nearby: [AlarmRow],
-  is_spread: Bool,
-) -> Size {
-  columns = AlarmColumn.all.filter(column => column == :channel or not is_spread)
-  ui.table_list(
-    "alarms",
-    columns.map(column => ui.TableColumn {
-      title: column.title,
-      width: if column == :channel { :fill } else { :fixed(alarm_column_width(column, nearby)) },
-      align: column.align,
-    }),
-    station.alarms.listed.size,
-    selected,
-    (row, column) => {
-      shown = station.alarm_row(row, now)
-      if is_spread { spread_alarm(shown) } else { alarm_cell(columns[column], shown) }
-    },
-  )
+fn AlarmList.lines(self, row: AlarmRow) -> List<Line> {
+  (name, cells) = (letters(row.channel.name), alarm_cells(row))
+  if @table.one_line(name, cells) is some(line) { return [line] }
+  unit = alarm_cell(:unit, row)
+  worst = [Run { text: "Worst" }, alarm_cell(:worst, row)]
+  style = present_style(row)
+  present = [Run { text: "Now", style }, alarm_cell(:present, row)]
+  present_unit = @table.unit_after(present, Run { ..unit, style })
+  [@table.spread_name(name, cells)]
+    + @table.spread_words(worst + [@table.unit_after(worst, unit)])
+    + @table.spread_words(present + [present_unit, alarm_cell(:overdue, row)])
 }
 
-// As in the watch list, the name gives way to the values.
-fn alarm_column_width(column: AlarmColumn, rows: [AlarmRow]) -> Size {
+fn alarm_cells(row: AlarmRow) -> List<Run> {
+  AlarmColumn.all.map(column => alarm_cell(column, row))
+}
+
+fn alarm_cell(column: AlarmColumn, row: AlarmRow) -> Run {
   match column {
-    :channel => min_name_columns
-    :limit => "HIGH".size
-    :worst => widest(column.title, rows.map(row => row.worst))
-    :present => widest(column.title, rows.map(row => row.present.value))
-    :unit => rows.map(row => tui.display_width(row.channel.unit)).max() else 0
-    :overdue => if rows.any(row => row.present.is_overdue) { "overdue".size } else { 0 }
-    :age => "59m59s".size
-    :state => "seen".size
+    :limit => Run { text: row.side.word }
+    :worst => Run { text: row.worst.text() }
+    :present => Run { text: row.present.value.text(), style: present_style(row) }
+    :unit => Run { text: as_drawn(row.channel.unit) }
+    :overdue => Run { text: overdue_word(row.present), style: present_style(row) }
+    :age => Run { text: age_text(row.age) }
+    :state => if row.is_seen { Run { text: "seen" } } else { Run { text: "new", style: warning } }
   }
-}
-
-fn alarm_cell(column: AlarmColumn, row: AlarmRow) {
-  match column {
-    :channel => name_label(letters(row.channel.name))
-    :limit => ui.label(row.side.word)
-    :worst => ui.label(row.worst.text(), align: column.align)
-    :present => ui.label(row.present.value.text(), present_style(row), column.align)
-    :unit => ui.label(row.channel.unit)
-    :overdue => ui.label(overdue_word(row), present_style(row))
-    :age => ui.label(age_text(row.age), align: column.align)
-    :state => if row.is_seen { ui.label("seen") } else { ui.label("new", warning) }
-  }
-}
-
-fn spread_alarm(row: AlarmRow) {
-  first_line: List<AlarmColumn> = [:channel, :limit, :age, :state]
-  ui.row(gap: 1, () => for column in first_line { alarm_cell(column, row) })
-  unit = row.channel.unit
-  ui.text("  Worst {row.worst.text()} {unit}")
-  ui.text("  Now {row.present.value.text()} {unit} {overdue_word(row)}", present_style(row))
 }
 
 fn present_style(row: AlarmRow) -> Style {
   if row.present.is_overdue { grey } else { Style {} }
-}
-
-fn overdue_word(row: AlarmRow) -> Str {
-  if row.present.is_overdue { "overdue" } else { "" }
 }
 
 fn alarm_count(alarms: Alarms) {

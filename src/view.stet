@@ -1,15 +1,15 @@
 // What the screen shows, and what each key does.
 part alarm_list
 
-import unicode
 import extra/fuzzy
 import extra/term_ui as ui
 import extra/tui { Run, Style }
 import ./alarms { Alarms, LimitId }
 import ./beacon { Beacon, Channel }
+import ./lists { Line, Room, Table }
+import ./names { as_drawn, letters }
 import ./picker { Picker }
 import ./station { AlarmRow, Reading, Station }
-import ./units { Value }
 
 const matched_letter = Style { color: :yellow, bold: true }
 const hint = Style { dim: true }
@@ -26,13 +26,16 @@ const redraw_interval = 100ms
 // On a narrower screen, the panels are stacked.
 const min_side_by_side_columns = 80
 
-table Column | title: Str | align: ui.Align {
-  channel    | "Channel"  | :left
-  value      | "Value"    | :right
-  unit       | ""         | :left
-  limit      | ""         | :left
-  age        | "Age"      | :right
-  state      | ""         | :left
+// A panel's border takes two rows and two columns, and its list's scrollbar takes one more column.
+const border = 2
+
+// The watch list's columns after the name, with the least width of each.
+table Column | title: Str | align: ui.Align | width: Size    | is_status: Bool {
+  value      | "Value"    | :right          | "Value".size   | false
+  unit       | ""         | :left           | 0              | false
+  limit      | ""         | :left           | "HIGH".size    | true
+  age        | "Age"      | :right          | "59m59s".size  | true
+  state      | ""         | :left           | "overdue".size | true
 }
 
 pub type Request = mark_seen(LimitId) | start_pass
@@ -44,14 +47,25 @@ pub fn show(edit picker: Picker, station: Station, now: MonotonicTime) -> Reques
   var seen: LimitId? = none
   ui.with_size((columns, rows) => {
     is_side_by_side = columns >= min_side_by_side_columns
+    max_alarm_rows = if is_side_by_side { rows / 2 } else { rows / 3 }
+    alarms = AlarmList.new(edit picker, station, now, room_in(columns, max(max_alarm_rows, 4)))
+    alarm_rows = alarms?.panel_rows(station, now) else 0
+    upper_rows = max(rows - alarm_rows, 0)
     if is_side_by_side {
-      ui.row(height: :fill, () => panels(edit picker, station, now, :percent(30), :fill))
+      search_columns = columns * 30 / 100
+      ui.row(height: :fixed(upper_rows), () => {
+        search_panel(edit picker, station.beacon, search_columns, upper_rows)
+        watch_panel(edit picker, station, now, columns - search_columns, upper_rows)
+      })
     } else {
-      panels(edit picker, station, now, :fill, :fixed(rows * 40 / 100))
+      search_rows = min(rows * 40 / 100, upper_rows)
+      search_panel(edit picker, station.beacon, columns, search_rows)
+      watch_panel(edit picker, station, now, columns, upper_rows - search_rows)
     }
 
-    max_rows = if is_side_by_side { rows / 2 } else { rows / 3 }
-    seen = alarm_panel(edit picker, station, now, columns, max_rows)
+    if alarms is some(list) {
+      seen = list.panel(edit picker, station, now, columns, alarm_rows)
+    }
   })
 
   demodulator_line(station)
@@ -64,20 +78,25 @@ pub fn show(edit picker: Picker, station: Station, now: MonotonicTime) -> Reques
   :mark_seen(try seen)
 }
 
-fn panels(
+// Returns the room for a list in a panel of this size.
+fn room_in(columns: Size, rows: Size) -> Room {
+  Room { columns: max(columns - border - 1, 0), lines: max(rows - border, 0) }
+}
+
+fn search_panel(edit picker: Picker, beacon: Beacon, columns: Size, rows: Size) {
+  ui.panel("Channels", :fixed(columns), :fixed(rows), () => channel_search(edit picker, beacon))
+}
+
+fn watch_panel(
   edit picker: Picker,
   station: Station,
   now: MonotonicTime,
-  search_width: ui.Length,
-  search_height: ui.Length,
+  columns: Size,
+  rows: Size,
 ) {
-  ui.panel(
-    "Channels",
-    search_width,
-    search_height,
-    () => channel_search(edit picker, station.beacon),
-  )
-  ui.panel("Watching", :fill, :fill, () => watch_list(edit picker, station, now))
+  ui.panel("Watching", :fixed(columns), :fixed(rows), () => {
+    watch_list(edit picker, station, now, room_in(columns, rows))
+  })
 }
 
 fn demodulator_line(station: Station) {
@@ -161,41 +180,16 @@ fn highlighted(name: Str, query: Str) -> List<Run> {
   runs
 }
 
-fn letters(name: Str, style: Style = Style {}) -> List<Run> {
-  unicode.graphemes(name).map(letter => Run { text: letter, style })
-}
-
 // Takes a run for each letter.
 fn name_label(name: [Run]) {
   ui.with_size(
     :fill,
     :fixed(1),
-    (columns, _) => ui.styled_text(fitted(name, columns), wraps: false),
+    (columns, _) => ui.styled_text(names.fitted(name, columns), wraps: false),
   )
 }
 
-// A name that doesn't fit loses its middle, since long names often differ only at the end.
-fn fitted(name: [Run], columns: Size) -> List<Run> {
-  if name.sum(letter_width) <= columns { return name }
-  room = columns - 1
-  start = name[..count_that_fit(name, room / 2)]
-  end = name.last_items(count_that_fit(name.reversed(), room - start.sum(letter_width)))
-  start + [Run { text: "…", style: name[start.size].style }] + end
-}
-
-fn count_that_fit(name: [Run], columns: Int) -> Size {
-  var used = 0
-  for count, letter in name {
-    used += letter_width(letter)
-    if used > columns { return count }
-  }
-
-  name.size
-}
-
-fn letter_width(letter: Run) -> Int { tui.display_width(letter.text) }
-
-fn watch_list(edit picker: Picker, station: Station, now: MonotonicTime) {
+fn watch_list(edit picker: Picker, station: Station, now: MonotonicTime, room: Room) {
   if picker.watched.is_empty() {
     return ui.text("Type part of a channel's name, and press Enter to watch it.", style: hint)
   }
@@ -203,18 +197,27 @@ fn watch_list(edit picker: Picker, station: Station, now: MonotonicTime) {
   // The column for LOW and HIGH takes no room unless it could be needed.
   has_limits = picker.watched.any(id => station.beacon.channel(id).has_limits())
   columns = Column.all.filter(column => column != :limit or has_limits)
-  picker.selected_watched = ui.table_list(
+  var table = Table.new(room, columns.map(column => lists.Column {
+    title: column.title,
+    align: column.align,
+    width: column.width,
+    is_status: column.is_status,
+  }))
+
+  for id in picker.watched {
+    (channel, reading) = (station.beacon.channel(id), station.reading(id, now))
+    table.make_room(channel.name, columns.map(column => watch_cell(column, channel, reading)))
+  }
+
+  picker.selected_watched = lists.show(
     "watched",
-    columns.map(column => ui.TableColumn {
-      title: column.title,
-      width: column_width(column, picker, station, now),
-      align: column.align,
-    }),
     picker.watched.size,
     picker.selected_watched,
-    (row, column) => {
+    room,
+    table.heading(),
+    row => {
       id = picker.watched[row]
-      watch_cell(columns[column], station.beacon.channel(id), station.reading(id, now))
+      watch_lines(table, columns, station.beacon.channel(id), station.reading(id, now))
     },
   )
 
@@ -240,41 +243,40 @@ fn keys_back_to_search(edit picker: Picker, beacon: Beacon) {
   })
 }
 
-// The name gives way when there's little room, so that each value keeps all of its digits.
-fn column_width(column: Column, picker: Picker, station: Station, now: MonotonicTime) -> ui.Length {
-  match column {
-    :channel => :fill
-    :value => {
-      values = picker.watched.filter_map(id => station.reading(id, now)?.value)
-      :fixed(widest(column.title, values))
-    }
-    :unit => :fit
-    :limit => :fixed("HIGH".size)
-    :age => :fixed("59m59s".size)
-    :state => :fixed("overdue".size)
-  }
-}
-
-fn widest(title: Str, values: [Value]) -> Size {
-  var width = title.size
-  for value in values { width = max(width, value.text().size) }
-  width
+fn watch_lines(table: Table, columns: [Column], channel: Channel, reading: Reading?) -> List<Line> {
+  name = letters(channel.name, watch_style(reading))
+  cells = columns.map(column => watch_cell(column, channel, reading))
+  if table.one_line(name, cells) is some(line) { return [line] }
+  value = watch_cell(:value, channel, reading)
+  unit = table.unit_after([value], watch_cell(:unit, channel, reading))
+  [table.spread_name(name, cells)] + table.spread_words([value, unit])
 }
 
 // An overdue row also says so in words, for a terminal with no colors.
-fn watch_cell(column: Column, channel: Channel, reading: Reading?) {
-  is_overdue = reading?.is_overdue == true
-  style = if is_overdue { grey } else if reading?.outside is not none { red } else { Style {} }
+fn watch_cell(column: Column, channel: Channel, reading: Reading?) -> Run {
   text: Text = match column {
-    :channel => return name_label(letters(channel.name, style))
     :value => if reading is some(heard) { heard.value.text() } else { "-" }
-    :unit => channel.unit
+    :unit => as_drawn(channel.unit)
     :limit => if reading?.outside is some(side) { side.word } else { "" }
     :age => if reading is some(heard) { age_text(heard.age) } else { "" }
-    :state => if reading is none { "waiting" } else if is_overdue { "overdue" } else { "" }
+    :state => if reading is some(heard) { overdue_word(heard) } else { "waiting" }
   }
 
-  ui.label(text, style, align: column.align)
+  Run { text, style: watch_style(reading) }
+}
+
+fn watch_style(reading: Reading?) -> Style {
+  if reading?.is_overdue == true {
+    grey
+  } else if reading?.outside is not none {
+    red
+  } else {
+    Style {}
+  }
+}
+
+fn overdue_word(reading: Reading) -> Str {
+  if reading.is_overdue { "overdue" } else { "" }
 }
 
 fn age_text(age: Duration) -> Text {

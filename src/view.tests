@@ -4,7 +4,7 @@ import ./samples {
   at, frame_line, limits_beacon, long_name_endings, long_names_beacon, named_beacon, plain_channel,
   small_beacon, with_checksum,
 }
-import ./units { Limit, Resolution }
+import ./units { Limit, Resolution, Value }
 
 const down = "\x1b[B"
 const up = "\x1b[A"
@@ -133,7 +133,7 @@ test "a name that doesn't fit loses its middle, and never half of a letter" {
     ("太陽電池温度", 8, "太…温度"),
     ("e\u{301}e\u{301}xe\u{301}", 3, "e\u{301}…e\u{301}"),
   )
-  expect fitted(letters(name), columns).map(run => run.text).join("") == shown
+  expect names.fitted(letters(name), columns).map(run => run.text).join("") == shown
 }
 
 test "long names can be told apart in the search and in the watch list" {
@@ -199,7 +199,7 @@ test "a long value keeps its digits on a narrow screen" {
 test "a value that can't fit ends in an ellipsis, so it never passes for another" {
   var screen = Screen.new((each(10..=40), 10))
   screen.hear(frame_line(0, 0, [Int.min_value(), 0]))
-  text = screen.press("volt\r").text()
+  text = screen.press("volt\r").text().replace("│", " ")
   shown = text.words().first_where(word => word.starts_with("-1")) else panic("there's no value")
   whole = "-18446744073709551.616"
   expect shown == whole or (shown.strip_suffix("…") is some(start) and whole.starts_with(start))

@@ -1,0 +1,176 @@
+// Lays out lists whose rows take more lines when they need them, and draws only whole rows.
+import extra/term_ui as ui
+import extra/tui { Run, Style }
+import ./names
+
+pub type Line = List<Run>
+
+// A shortened name keeps 12 columns, beside its "…" and the one that a wide letter may leave empty.
+const min_name_columns = 14
+
+// A unit is never cut to less than this.
+const min_unit_columns = 12
+
+// The lines after a row's first are indented, so that they don't pass for other rows.
+const indent = 2
+
+// The room that a list has for its heading and its rows.
+pub data Room { columns: Size, lines: Size }
+
+// One of the columns after the name. A status stays beside the name when a row is spread.
+pub data Column { title: Text, align: ui.Align, width: Size, is_status: Bool }
+
+pub type Table { room: Room, columns: List<Column>, least_name_width: Size = "Channel".size }
+
+pub fn Table.new(room: Room, columns: [Column]) -> Table { Table { room, columns } }
+
+// Widens the columns for a row, unless that would crowd out the names. Such a row is spread, and
+// leaves the others as they are.
+pub fn Table.make_room(edit self, name: Str, cells: [Run]) {
+  name_width = max(@least_name_width, min(tui.display_width(name), min_name_columns))
+  widths = List.filled_by(cells.size, at => max(@columns[at].width, width_of(cells[at])))
+  if name_width + widths.sum(width => width + 1) > @room.columns { return }
+  @least_name_width = name_width
+  for at, width in widths { @columns[at].width = width }
+}
+
+fn Table.name_columns(self) -> Size {
+  max(@room.columns - @columns.sum(column => column.width + 1), 0)
+}
+
+pub fn Table.heading(self) -> Line {
+  style = Style { bold: true }
+  titles = @columns.flat_map(column => column.aligned(Run { text: column.title, style }))
+  padded([Run { text: "Channel", style }], @name_columns()) + titles
+}
+
+// Returns the row on one line, or none if it has to be spread.
+pub fn Table.one_line(self, name: [Run], cells: [Run]) -> Line? {
+  name_columns = @name_columns()
+  if name_columns < min(tui.row_width(name), min_name_columns) { return none }
+  var line = padded(names.fitted(name, name_columns), name_columns)
+  for at, column in @columns {
+    if width_of(cells[at]) > column.width { return none }
+    line += column.aligned(cells[at])
+  }
+
+  line
+}
+
+// Returns the first line of a row that's spread, which has its name and its status.
+pub fn Table.spread_name(self, name: [Run], cells: [Run]) -> Line {
+  var status = List<Run>()
+  for at, column in @columns {
+    if column.is_status { status += column.aligned(cells[at]) }
+  }
+
+  name_columns = max(@room.columns - tui.row_width(status), min(@room.columns, min_name_columns))
+  padded(names.fitted(name, name_columns), name_columns) + status
+}
+
+// Returns lines for the rest of a spread row. A word is only cut if it's wider than the list.
+pub fn Table.spread_words(self, words: [Run]) -> List<Line> {
+  var lines = List<Line>()
+  for word in words {
+    if word.text.is_empty() { continue }
+    left = @room.columns - width_of(word)
+    if edit lines.last() is some(line) and tui.row_width(line) < left {
+      line.extend([spaces(1), word])
+    } else {
+      lines.push([spaces(min(indent, left)), word])
+    }
+  }
+
+  lines
+}
+
+// Returns a spread row's unit, cut to fit on a line after these words if that leaves enough of it.
+pub fn Table.unit_after(self, words: [Run], unit: Run) -> Run {
+  left = @room.columns - indent - words.sum(word => width_of(word) + 1)
+  Run { ..unit, text: tui.truncate(unit.text, max(left, min_unit_columns)) }
+}
+
+// Includes the gap before the cell.
+fn Column.aligned(self, cell: Run) -> Line {
+  spare = @width - width_of(cell)
+  if @align is :right { [spaces(1 + spare), cell] } else { [spaces(1), cell, spaces(spare)] }
+}
+
+fn padded(take line: Line, columns: Size) -> Line {
+  line.push(spaces(columns - tui.row_width(line)))
+  line
+}
+
+fn spaces(count: Int) -> Run { Run { text: " ".repeat(max(count, 0)) } }
+
+fn width_of(cell: Run) -> Size { tui.display_width(cell.text) }
+
+// The rows that are in view, from the row at `first`.
+data Page { first: Size, rows: List<List<Line>> }
+
+fn Page.end(self) -> Size { @first + @rows.size }
+
+fn Page.height(self) -> Size { @rows.sum(lines => lines.size) }
+
+// Returns the whole rows that fit around the selected one, scrolling as little as it can from
+// `top`. Only a selected row that's taller than the page is cut.
+fn Page.around(
+  selected: Size,
+  top: Size,
+  count: Size,
+  height: Size,
+  lines_of: fn(Size) -> List<Line>,
+) -> Page {
+  if selected >= count or height == 0 { return Page { first: 0, rows: [] } }
+  var page = Page { first: selected, rows: [lines_of(selected).first_items(height)] }
+  page.grow_up(top, height, lines_of)
+  while page.end() < count {
+    below = lines_of(page.end())
+    if page.height() + below.size > height { return page }
+    page.rows.push(below)
+  }
+
+  page.grow_up(0, height, lines_of)
+  page
+}
+
+fn Page.grow_up(edit self, top: Size, height: Size, lines_of: fn(Size) -> List<Line>) {
+  while @first > top {
+    above = lines_of(@first - 1)
+    if @height() + above.size > height { return }
+    @rows.insert(0, above)
+    @first -= 1
+  }
+}
+
+// Draws a list, and returns its selected row. Half of a row could be a value with no name, so the
+// list is made just as tall as the rows that fit.
+pub fn show(
+  name: Str,
+  count: Size,
+  selected: Size,
+  room: Room,
+  heading: Line,
+  lines_of: fn(Size) -> List<Line>,
+) -> Size {
+  ui.styled_text(heading, wraps: false)
+  in_view = ui.visible_items(name)
+  chosen = min(selected, max(count - 1, 0))
+  page = Page.around(chosen, in_view.0, count, max(room.lines - 1, 0), lines_of)
+  height: ui.Length = if page.rows.size == count { :fill } else { :fixed(page.height()) }
+  moved_to = ui.list(name, count, selected, height: height, row => {
+    // Rows near the page are laid out too, though they aren't in view.
+    for line in page.rows.get(row - page.first) else [List<Run>()] {
+      ui.styled_text(line, wraps: false)
+    }
+  })
+
+  // The widget scrolls by lines. It's only told once, since asking in each pass holds up the
+  // layout.
+  wanted = (page.first, page.end())
+  if ui.has_changed("{name} in view", "{in_view} {wanted}") and in_view != wanted {
+    ui.scroll_to(name, page.first)
+  }
+
+  moved_to
+}
