@@ -147,6 +147,42 @@ test "long names can be told apart in the search and in the watch list" {
   }
 }
 
+const solar_panels: List<Text> = ["plus_x", "minus_x", "plus_y", "minus_y", "plus_z", "minus_z"]
+
+// The names differ only in the middle.
+fn solar_beacon() -> Beacon {
+  var beacon = long_names_beacon()
+  for position, panel in solar_panels {
+    beacon.cycle[0][position].name = "eps_solar_panel_{panel}_temperature"
+  }
+
+  beacon
+}
+
+test "six solar panels can be told apart in the search and in the watch list" {
+  var screen = Screen.of(solar_beacon())
+  _ = screen.press("\r".repeat(6))
+  screen.hear_all("1,0,320,336,352,1300,384,400")
+  expect screen.rows_in("Watching") == [
+    "…el_plus_x_temperature 20.0000 °C 0s",
+    "…l_minus_x_temperature 21.0000 °C 0s",
+    "…el_plus_y_temperature 22.0000 °C 0s",
+    "…l_minus_y_temperature 81.2500 °C HIGH 0s",
+    "…el_plus_z_temperature 24.0000 °C 0s",
+    "…l_minus_z_temperature 25.0000 °C 0s",
+  ]
+  for row, panel in solar_panels {
+    expect screen.panel_lines("Channels")[2 + row].ends_with("{panel}_temperature")
+  }
+}
+
+test "a panel that's watched alone can be told from those that aren't" {
+  var screen = Screen.of(solar_beacon())
+  _ = screen.press("eps_solar_panel_minus_y_temperature\r")
+  screen.hear_all("1,0,320,336,352,1300,384,400")
+  expect screen.rows_in("Watching") == ["…l_minus_y_temperature 81.2500 °C HIGH 0s"]
+}
+
 test "a watched channel shows its value, its unit and its age" {
   var screen = Screen.new()
   screen.hear(frame_line(65_535, 0, [3712, 2000]))
