@@ -183,6 +183,79 @@ test "a panel that's watched alone can be told from those that aren't" {
   expect screen.rows_in("Watching") == ["…l_minus_y_temperature 81.2500 °C HIGH 0s"]
 }
 
+// A name that repeats one letter, but for two marks. It has 60 letters, or up to three fewer.
+data Marked { shorter_by: u8, marks: [(u8, u8); 2] }
+
+type MarkedNames = List<Marked> where 2 <= it.size <= 10
+
+fn Marked.name(self, letter: Str, longest: Size) -> Text {
+  var spelled: List<Text> = List.filled(longest - @shorter_by % 4, letter)
+  for (position, mark) in @marks {
+    spelled[position % spelled.size] = ["x", "y", "…", "é", "池"][mark % 5]
+  }
+
+  spelled.join("")
+}
+
+// Returns whether the name could be the one that's shown, if "…" stands for any text.
+fn fits(shown: Str, name: Str) -> Bool {
+  (start, some(rest)) = shown.cut_text("…") else return shown == name
+  name.starts_with(start)
+    and name.size >= start.size
+    and List
+      .filled_by(name.size - start.size + 1, skipped => start.size + skipped)
+      .any(from => name.bytes[from..].utf8() is some(left) and fits(rest, left))
+}
+
+// Returns the channels that a row could be. Its name is all that comes before its first value.
+fn channels_for(row: Str, all_names: [Text]) -> List<Text> {
+  words = row.replace("✓", "").replace("┃", "").words().list()
+  end = words.find_where(word => word == "HIGH" or word[0].is_digit()) else words.size
+  shown = words[..end].join("")
+  if all_names.has(shown) { [shown] } else { all_names.filter(name => fits(shown, name)) }
+}
+
+test "from 80 by 24 up, each row of the three lists can only be one channel, which is its own" (
+  marked: MarkedNames,
+  is_wide: Bool,
+  is_longest: Bool,
+  length: u8,
+  columns: u8,
+  rows: u8,
+) {
+  letter: Str = if is_wide { "電" } else { "n" }
+  longest = if is_longest { 60 } else { 4 + length % 57 }
+  all_names = Set.of(marked.map(one => one.name(letter, longest))).keys()
+  var beacon = named_beacon(all_names)
+  for edit channel in beacon.cycle[0] {
+    channel.high = Limit { value: Value { digits: 0, places: 0 } }
+  }
+
+  var screen = Screen.of(beacon, (80 + columns % 40, 24 + rows % 8))
+  screen.hear(frame_line(0, 0, List.filled(all_names.size, 1)))
+  _ = screen.press("\r".repeat(all_names.size))
+  for title in ["Channels", "Watching", "Alarms"] {
+    _ = screen.press(up.repeat(all_names.size))
+    for name in all_names {
+      expect channels_for(screen.selection(), all_names) == [name]
+      in_view = if title == "Channels" {
+        screen.panel_lines(title)[2..]
+          .join(" ")
+          .split_text("✓")
+          .filter(row => not row.is_blank())
+          .map(row => copy row)
+      } else {
+        screen.rows_in(title)
+      }
+
+      for row in in_view { expect channels_for(row, all_names).size == 1 }
+      _ = screen.press(down)
+    }
+
+    _ = screen.press("\t")
+  }
+}
+
 test "a watched channel shows its value, its unit and its age" {
   var screen = Screen.new()
   screen.hear(frame_line(65_535, 0, [3712, 2000]))
