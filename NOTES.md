@@ -15,6 +15,7 @@ None.
 9. Starting a new pass changes no value, age or greying, then or later.
 10. The counts are exactly the lines read since I last pressed Ctrl-N, or since the start if I haven't.
 11. Typing a channel's exact name and Enter watches that channel.
+12. From 80 by 24 up, for names of up to 60 characters, I can always tell which channel a row is: what's shown of a shortened name fits no other channel in the file, with "…" standing for any text.
 
 ## Other rules
 - Slots pass while nothing is heard. In a silence, a slot has passed once its frame is half a period late.
@@ -45,6 +46,7 @@ None.
 - From 60 columns up, a watched row has its name, all of its digits, its `LOW` or `HIGH`, its age and its "overdue". A shortened name keeps at least 12 columns.
 - A row that would crowd out the names is spread: its values go on indented lines below its name, in the watch list and in the alarms. A long unit may be cut there, marked by "…". A value is only cut if it's wider than its panel, not counting the border and the scrollbar.
 - A list shows only whole rows, unless the chosen row is taller than the list.
-- A name that doesn't fit loses its middle, marked by "…".
+- A name that doesn't fit loses its middle, marked by "…". If what's left could be another channel, it loses its start or its end instead, or else is shown whole on more lines. If the list is too short for that, it loses its middle after all.
+- In a name or a unit, a tab is shown as one space, and any other control character as `?`.
 - A cycle has at most 16,384 slots, and a frame period is from 1 ms to a day. A scale is a signed 32-bit integer, and a raw reading or an offset a 64-bit one. A resolution has no exponent, and at most nine significant digits. A line over 1 MiB, with its ending, counts as bad.
 - The exit code is 0 after Ctrl-Q, 130 after Ctrl-C, 2 for a bad command line or channel file, and 1 if there's no terminal or the demodulator can't start.

@@ -28,7 +28,7 @@ fn AlarmList.new(
   // pass.
   if alarms.listed.is_empty() and picker.selected_alarm is none { return none }
   selected = follow_selection(edit picker, alarms)
-  var table = Table.new(room, AlarmColumn.all.map(column => lists.Column {
+  var table = Table.new(picker.names, room, AlarmColumn.all.map(column => lists.Column {
     title: column.title,
     align: column.align,
     width: column.width,
@@ -112,9 +112,9 @@ fn AlarmList.lines(self, row: AlarmRow) -> List<Line> {
   style = present_style(row)
   present = [Run { text: "Now", style }, alarm_cell(:present, row)]
   present_unit = @table.unit_after(present, Run { ..unit, style })
-  [@table.spread_name(name, cells)]
-    + @table.spread_words(worst + [@table.unit_after(worst, unit)])
+  below = @table.spread_words(worst + [@table.unit_after(worst, unit)])
     + @table.spread_words(present + [present_unit, alarm_cell(:overdue, row)])
+  @table.spread(name, cells, below)
 }
 
 fn alarm_cells(row: AlarmRow) -> List<Run> {

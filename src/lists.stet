@@ -1,7 +1,7 @@
 // Lays out lists whose rows take more lines when they need them, and draws only whole rows.
 import extra/term_ui as ui
 import extra/tui { Run, Style }
-import ./names
+import ./names { Names }
 
 pub type Line = List<Run>
 
@@ -20,9 +20,16 @@ pub data Room { columns: Size, lines: Size }
 // One of the columns after the name. A status stays beside the name when a row is spread.
 pub data Column { title: Text, align: ui.Align, width: Size, is_status: Bool }
 
-pub type Table { room: Room, columns: List<Column>, least_name_width: Size = "Channel".size }
+pub type Table {
+  names: Frozen<Names>,
+  room: Room,
+  columns: List<Column>,
+  least_name_width: Size = "Channel".size,
+}
 
-pub fn Table.new(room: Room, columns: [Column]) -> Table { Table { room, columns } }
+pub fn Table.new(names: Frozen<Names>, room: Room, columns: [Column]) -> Table {
+  Table { names, room, columns }
+}
 
 // Widens the columns for a row, unless that would crowd out the names. Such a row is spread, and
 // leaves the others as they are.
@@ -48,7 +55,7 @@ pub fn Table.heading(self) -> Line {
 pub fn Table.one_line(self, name: [Run], cells: [Run]) -> Line? {
   name_columns = @name_columns()
   if name_columns < min(tui.row_width(name), min_name_columns) { return none }
-  var line = padded(names.fitted(name, name_columns), name_columns)
+  var line = padded(try @names.one_line(name, name_columns), name_columns)
   for at, column in @columns {
     if width_of(cells[at]) > column.width { return none }
     line += column.aligned(cells[at])
@@ -57,18 +64,20 @@ pub fn Table.one_line(self, name: [Run], cells: [Run]) -> Line? {
   line
 }
 
-// Returns the first line of a row that's spread, which has its name and its status.
-pub fn Table.spread_name(self, name: [Run], cells: [Run]) -> Line {
+// Returns a row that's spread: its name and its status, and then the lines that go below them.
+pub fn Table.spread(self, name: [Run], cells: [Run], below: [Line]) -> List<Line> {
   var status = List<Run>()
   for at, column in @columns {
     if column.is_status { status += column.aligned(cells[at]) }
   }
 
   name_columns = max(@room.columns - tui.row_width(status), min(@room.columns, min_name_columns))
-  padded(names.fitted(name, name_columns), name_columns) + status
+  var lines = @names.lines(name, name_columns, max_lines: @room.lines - below.size)
+  last = lines.pop() else panic("a name takes a line")
+  lines + [padded(last, name_columns) + status] + below
 }
 
-// Returns lines for the rest of a spread row. A word is only cut if it's wider than the list.
+// Returns lines to go below a spread row's name. A word is only cut if it's wider than the list.
 pub fn Table.spread_words(self, words: [Run]) -> List<Line> {
   var lines = List<Line>()
   for word in words {
@@ -150,15 +159,23 @@ pub fn show(
   count: Size,
   selected: Size,
   room: Room,
-  heading: Line,
+  heading: Line? = none,
+  takes_focus: Bool = true,
   lines_of: fn(Size) -> List<Line>,
 ) -> Size {
-  ui.styled_text(heading, wraps: false)
-  in_view = ui.visible_items(name)
   chosen = min(selected, max(count - 1, 0))
-  page = Page.around(chosen, in_view.0, count, max(room.lines - 1, 0), lines_of)
+  var lines_left = room.lines
+
+  // The heading gives way to the selected row.
+  if heading is some(line) and chosen < count and lines_of(chosen).size < room.lines {
+    ui.styled_text(line, wraps: false)
+    lines_left -= 1
+  }
+
+  in_view = ui.visible_items(name)
+  page = Page.around(chosen, in_view.0, count, lines_left, lines_of)
   height: ui.Length = if page.rows.size == count { :fill } else { :fixed(page.height()) }
-  moved_to = ui.list(name, count, selected, height: height, row => {
+  moved_to = ui.list(name, count, selected, takes_focus, :fill, height, row => {
     // Rows near the page are laid out too, though they aren't in view.
     for line in page.rows.get(row - page.first) else [List<Run>()] {
       ui.styled_text(line, wraps: false)

@@ -1,8 +1,11 @@
 // The operator's search for a channel, and the watch list that it adds to.
 import extra/fuzzy
 import ./beacon { Beacon, ChannelId }
+import ./names { Names }
 
 pub type Picker {
+  // It's frozen because the picker is copied at each key.
+  pub readonly names: Frozen<Names>,
   pub readonly query: Text = "",
   // The channels that match the query, best first.
   pub readonly matches: List<ChannelId>,
@@ -14,16 +17,19 @@ pub type Picker {
   pub selected_alarm: Int? = none,
 }
 
-pub fn Picker.new(beacon: Beacon) -> Picker { Picker { matches: beacon.channel_ids() } }
+pub fn Picker.new(beacon: Beacon) -> Picker {
+  ids = beacon.channel_ids()
+  Picker { names: Frozen.of(Names.new(ids.map(id => beacon.channel(id).name))), matches: ids }
+}
 
 pub fn Picker.search(edit self, beacon: Beacon, query: Str) {
   ids = beacon.channel_ids()
-  names: List<Text> = ids.map(id => beacon.channel(id).name)
+  all_names: List<Text> = ids.map(id => beacon.channel(id).name)
   @query = query
-  var found = fuzzy.query(query).best_match_indexes(names, names.size)
+  var found = fuzzy.query(query).best_match_indexes(all_names, all_names.size)
 
   // A fuzzy score ignores the order of words, and often case, so it can't tell the whole name.
-  found.sort_by_int(index => Int(likeness(names[index], query)))
+  found.sort_by_int(index => Int(likeness(all_names[index], query)))
   @matches = found.map(index => ids[index])
   @selected_match = 0
 }

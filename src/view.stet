@@ -5,7 +5,7 @@ import extra/fuzzy
 import extra/term_ui as ui
 import extra/tui { Run, Style }
 import ./alarms { Alarms, LimitId }
-import ./beacon { Beacon, Channel }
+import ./beacon { Beacon, Channel, ChannelId }
 import ./lists { Line, Room, Table }
 import ./names { as_drawn, letters }
 import ./picker { Picker }
@@ -84,7 +84,9 @@ fn room_in(columns: Size, rows: Size) -> Room {
 }
 
 fn search_panel(edit picker: Picker, beacon: Beacon, columns: Size, rows: Size) {
-  ui.panel("Channels", :fixed(columns), :fixed(rows), () => channel_search(edit picker, beacon))
+  ui.panel("Channels", :fixed(columns), :fixed(rows), () => {
+    channel_search(edit picker, beacon, room_in(columns, rows))
+  })
 }
 
 fn watch_panel(
@@ -143,7 +145,7 @@ fn reception_line(station: Station, now: MonotonicTime) {
   })
 }
 
-fn channel_search(edit picker: Picker, beacon: Beacon) {
+fn channel_search(edit picker: Picker, beacon: Beacon, room: Room) {
   var typed = copy picker.query
   is_submitted = ui.text_input("search", edit typed, placeholder: "Type part of a name")
   if typed != picker.query { picker.search(beacon, typed) }
@@ -152,24 +154,32 @@ fn channel_search(edit picker: Picker, beacon: Beacon) {
 
   ui.separator()
   if picker.matches.is_empty() { return ui.text("No channel matches.", style: hint) }
-  picker.selected_match = ui.list(
+
+  // The input and the separator have taken two lines.
+  left = Room { ..room, lines: max(room.lines - 2, 0) }
+  picker.selected_match = lists.show(
     "matches",
     picker.matches.size,
     picker.selected_match,
+    left,
     takes_focus: false,
-    row => {
-      id = picker.matches[row]
-      ui.row(() => {
-        ui.label(if picker.watched.has(id) { "✓ " } else { "  " })
-        name_label(highlighted(beacon.channel(id).name, picker.query))
-      })
-    },
+    row => match_lines(picker, beacon, picker.matches[row], left),
   )
+}
+
+fn match_lines(picker: Picker, beacon: Beacon, id: ChannelId, room: Room) -> List<Line> {
+  name = highlighted(beacon.channel(id).name, picker.query)
+  var lines = picker.names.lines(name, max(room.columns - 2, 0), room.lines)
+  for index, edit line in lines {
+    line.insert(0, Run { text: if index == 0 and picker.watched.has(id) { "✓ " } else { "  " } })
+  }
+
+  lines
 }
 
 // Returns a run for each letter of the name, with those that the query matched picked out.
 fn highlighted(name: Str, query: Str) -> List<Run> {
-  matched_offsets = fuzzy.query(query).match_offsets(name)
+  matched_offsets = fuzzy.query(query).match_offsets(as_drawn(name))
   var runs = letters(name), offset = 0
   for edit run in runs {
     end = offset + run.text.size
@@ -180,15 +190,6 @@ fn highlighted(name: Str, query: Str) -> List<Run> {
   runs
 }
 
-// Takes a run for each letter.
-fn name_label(name: [Run]) {
-  ui.with_size(
-    :fill,
-    :fixed(1),
-    (columns, _) => ui.styled_text(names.fitted(name, columns), wraps: false),
-  )
-}
-
 fn watch_list(edit picker: Picker, station: Station, now: MonotonicTime, room: Room) {
   if picker.watched.is_empty() {
     return ui.text("Type part of a channel's name, and press Enter to watch it.", style: hint)
@@ -197,7 +198,7 @@ fn watch_list(edit picker: Picker, station: Station, now: MonotonicTime, room: R
   // The column for LOW and HIGH takes no room unless it could be needed.
   has_limits = picker.watched.any(id => station.beacon.channel(id).has_limits())
   columns = Column.all.filter(column => column != :limit or has_limits)
-  var table = Table.new(room, columns.map(column => lists.Column {
+  var table = Table.new(picker.names, room, columns.map(column => lists.Column {
     title: column.title,
     align: column.align,
     width: column.width,
@@ -249,7 +250,7 @@ fn watch_lines(table: Table, columns: [Column], channel: Channel, reading: Readi
   if table.one_line(name, cells) is some(line) { return [line] }
   value = watch_cell(:value, channel, reading)
   unit = table.unit_after([value], watch_cell(:unit, channel, reading))
-  [table.spread_name(name, cells)] + table.spread_words([value, unit])
+  table.spread(name, cells, table.spread_words([value, unit]))
 }
 
 // An overdue row also says so in words, for a terminal with no colors.

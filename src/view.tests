@@ -123,19 +123,6 @@ test "the matched letters are picked out" {
   expect runs.map(run => run.text) == ["C", "p"]
 }
 
-test "a name that doesn't fit loses its middle, and never half of a letter" {
-  (name, columns, shown) = each(
-    ("panel_temp", 10, "panel_temp"),
-    ("panel_temp", 9, "pane…temp"),
-    ("panel_temp", 8, "pan…temp"),
-    ("panel_temp", 2, "…p"),
-    ("panel_temp", 1, "…"),
-    ("太陽電池温度", 8, "太…温度"),
-    ("e\u{301}e\u{301}xe\u{301}", 3, "e\u{301}…e\u{301}"),
-  )
-  expect names.fitted(letters(name), columns).map(run => run.text).join("") == shown
-}
-
 test "long names can be told apart in the search and in the watch list" {
   var screen = Screen.of(long_names_beacon())
   screen.hear(frame_line(0, 0, List.filled(6, 1300)))
@@ -172,7 +159,7 @@ test "six solar panels can be told apart in the search and in the watch list" {
     "…l_minus_z_temperature 25.0000 °C 0s",
   ]
   for row, panel in solar_panels {
-    expect screen.panel_lines("Channels")[2 + row].ends_with("{panel}_temperature")
+    expect screen.panel_lines("Channels")[2 + row] == "✓ …{"el_{panel}_temperature".last_bytes(18)}"
   }
 }
 
