@@ -1,0 +1,89 @@
+#!/usr/bin/env python3
+"""Runs the built program, $PROGRAM, on a terminal that stops taking its output."""
+import fcntl
+import json
+import os
+import pty
+import re
+import select
+import struct
+import subprocess
+import termios
+import time
+import zlib
+
+PATIENCE = 30
+CTRL_L, CTRL_Q = b"\x0c", b"\x11"
+
+
+class Viewer:
+    """Its demodulator passes on the frames that are sent to a pipe."""
+
+    def __init__(self, name):
+        self.keyboard, self.terminal = pty.openpty()
+        fcntl.ioctl(self.terminal, termios.TIOCSWINSZ, struct.pack("4H", 24, 80, 0, 0))
+        os.mkfifo(name)
+        self.frames = os.open(name, os.O_RDWR)
+        command = [os.environ["PROGRAM"], "-c", "beacon.json", "cat", name]
+        streams = {"stdin": self.terminal, "stdout": self.terminal, "stderr": self.terminal}
+        self.process = subprocess.Popen(command, **streams)
+        self.press(b"", until="Channels")
+
+    def wait_for(self, pattern):
+        """Searches what's drawn from now on, with a space for each run of escape sequences."""
+        output, deadline = b"", time.monotonic() + PATIENCE
+        while True:
+            words = re.sub(rb"(?: |\x1b\[[0-9;?]*[A-Za-z])+", b" ", output).decode(errors="replace")
+            if found := re.search(pattern, words):
+                return found
+            assert time.monotonic() < deadline, (pattern, words[-2000:])
+            if select.select([self.keyboard], [], [], 0.2)[0]:
+                output += os.read(self.keyboard, 65536)
+
+    def press(self, keys, until=""):
+        os.write(self.keyboard, keys)
+        self.wait_for(until)
+
+    def send(self, body):
+        os.write(self.frames, f"{body}*{zlib.crc32(body.encode()):08x}\n".encode())
+
+    def stall(self):
+        termios.tcflow(self.terminal, termios.TCOOFF)
+
+    def go_on(self):
+        termios.tcflow(self.terminal, termios.TCOON)
+
+    def quit(self):
+        self.press(CTRL_Q)
+        deadline = time.monotonic() + PATIENCE
+        while self.process.poll() is None:
+            assert time.monotonic() < deadline, "it didn't quit"
+            if select.select([self.keyboard], [], [], 0.02)[0]:
+                os.read(self.keyboard, 65536)
+        assert self.process.returncode == 0
+
+
+def test_a_value_ages_in_a_stall_after_ctrl_l():
+    viewer = Viewer("frames")
+    viewer.press(b"volt\r", until="waiting")
+    viewer.stall()
+    viewer.press(CTRL_L)
+    time.sleep(1)
+    viewer.send("10,0,3700")
+    time.sleep(4.5)
+    viewer.go_on()
+    age = int(viewer.wait_for(r"7\.400 V (\d+)s")[1])
+    assert age >= 3, age
+    viewer.quit()
+
+
+channel = {"name": "battery_voltage", "unit": "V", "scale": 2, "offset": 0, "resolution": 0.001}
+with open("beacon.json", "w") as file:
+    json.dump({"frame_period_ms": 1000, "cycle": [[{**channel, "low": 6.8}], []]}, file)
+
+for test in [
+    test_a_value_ages_in_a_stall_after_ctrl_l,
+]:
+    start = time.monotonic()
+    test()
+    print(f"{test.__name__}: {time.monotonic() - start:.1f} s")
