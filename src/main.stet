@@ -53,6 +53,9 @@ fn watch(beacon: Beacon, command: Command) -> ui.Ending {
   claim after Demodulator.start returned _ { Demodulator.stop called }
   claim after run_view returned _ { Demodulator.stop called }
 
+  // On a stalled terminal, a write blocks every task, and frames would be timed when it ended.
+  claim before ScreenIo.write(_) { Demodulator.stop called }
+
   // Clock stands still while the computer sleeps, or jumps when the date is set. So it can't be
   // used for an age or for greying, but only for the libraries' own timers.
   claim never uses Clock except [ui.run, Children.add, Children.wait, Children.stop_all]

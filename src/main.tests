@@ -38,11 +38,18 @@ fn screen_at(time: Duration, script: Script) -> Text {
 }
 
 fn screen_on_quitting(time: Duration, script: Script) -> Text {
+  run_to_quit(time, script)
+  last_screen()
+}
+
+fn run_to_quit(time: Duration, script: Script) {
   run_as_written()  // If the last key were lost, the program would rightly keep running.
   Exec.register("demod", script)
   Stdin.after(time, ctrl_q)
   expect main() == 0 and Terminal.mode is :normal
+}
 
+fn last_screen() -> Text {
   var pane = tui.Pane.new(80, 24, 0)
   _ = pane.push(Stdout.out.cut_bytes("\x1b[?1049l").0)  // That sequence leaves the full screen.
   pane.frame(0).text().words().list().join(" ")
@@ -361,4 +368,55 @@ test "Ctrl-N isn't lost as the last alarm goes from under the focus" {
   time = each(1050ms, 1100ms, 1150ms)
   screen = screen_after_race("volt\r\t\t\r", "2,0,3700,130", "{ctrl_n}boo", time)
   expect screen.contains("ago 0 good") and screen.contains("│boo ")
+}
+
+// Passes the output on, except that it takes none between these two times.
+type StalledOutput { start: MonotonicTime, end: MonotonicTime }
+
+StalledOutput is Stdout {
+  forward flush
+
+  fn write(self, data: [u8]) {
+    if @start <= Clock.monotonic() < @end { panic("this write would stop frames being read") }
+    Stdout.write(data)
+  }
+
+  fn write_unbuffered(self, data: [u8], more_ms: Int) -> Stdout.write_unbuffered {
+    now = Clock.monotonic()
+    if @start <= now < @end and tasks.sleep(@end - now) is not :woke { return :canceled }
+    Stdout.write_unbuffered(data, more_ms)
+  }
+}
+
+// The terminal stalls from 1 s until `end`. Returns the screen's words a moment after that.
+fn screen_after_stall(end: Duration, steps: [ScriptStep]) -> Text {
+  now = Clock.monotonic()
+  with Stdout = StalledOutput { start: now + 1s, end: now + end } {
+    run_to_quit(end + 90ms, Script { steps: steps + [:sleep(1h)] })
+  }
+
+  last_screen()
+}
+
+// The keys are pressed in a stall. A second later comes a frame, and the stall lasts 14.2 s more.
+fn screen_after_keys_in_stall(keys: [u8]) -> Text {
+  Fs.files["beacon.json"] = limits_file.replace("60000", "1000").into_bytes()
+  Stdin.after(100ms, "volt\r")
+  Stdin.after(1500ms, keys)
+  screen_after_stall(16_700ms, [:sleep(2500ms), prints_all("10,0,3700,130")])
+}
+
+fn is_quit(key: u8) -> Bool { key == 0x03 or key == 0x11 }
+
+test "a value is as old after a stall, whichever key was pressed in it" {
+  key = u8(each(0..128))
+  screen = screen_after_keys_in_stall(if is_quit(key) { [] } else { [key] })
+  expect screen.contains("Frame 10, 14s ago") and screen.contains("7.400 V 14s overdue")
+}
+
+type Keys = List<u8> where it.size <= 12
+
+test "and whichever run of control keys" (keys: Keys) {
+  screen = screen_after_keys_in_stall(keys.map(key => key % 32).filter(key => not is_quit(key)))
+  expect screen.contains("Frame 10, 14s ago") and screen.contains("7.400 V 14s overdue")
 }
