@@ -16,6 +16,7 @@ None.
 10. The counts are exactly the lines read since I last pressed Ctrl-N, or since the start if I haven't.
 11. Typing a channel's exact name and Enter watches that channel.
 12. From 80 by 24 up, for names of up to 60 characters, I can always tell which channel a row is: what's shown of a shortened name fits no other channel in the file, with "…" standing for any text.
+13. A stalled terminal never makes a value look younger than it is: ages and greying are true after a stall, whatever keys I pressed during it.
 
 ## Other rules
 - Slots pass while nothing is heard. In a silence, a slot has passed once its frame is half a period late.
@@ -32,6 +33,7 @@ None.
 - Only the first 4 KiB of a message from the demodulator are kept.
 - If the demodulator exits, the screen says so and the values stay, going grey in their time. It isn't restarted.
 - At the end, the demodulator and all that it started get SIGTERM, and SIGKILL two seconds later. So does whatever it leaves running if it exits first, so a script has to wait for its programs.
+- While the terminal is stalled, frames are still read, and keys take effect when it goes on. Ctrl-L redraws the screen.
 - Ctrl-Z does nothing, since frames that piled up during a suspension would pass for new ones.
 - In the search, a name that's just what was typed comes first, then any that differ from it only in the case of A to Z, and then the other matches. Spaces around the text or a name only count between names that differ in nothing else. A capital letter makes the search heed case, so `T1` doesn't find `t1`.
 - The watch list is in the order picked, has each channel once, and isn't saved.

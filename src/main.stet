@@ -8,10 +8,12 @@ import io
 import screen_io { ScreenIo }
 import tasks
 import terminal
+import unix { Process }
 import extra/term_ui as ui
 import ./beacon { Beacon }
 import ./demodulator { Demodulator, LiveStation, StartError }
 import ./picker { Picker }
+import ./slow_terminal { Backlog, LiveBacklog, SlowTerminal }
 import ./station { Station }
 import ./uptime
 import ./view
@@ -32,19 +34,26 @@ const time_to_stop = 5s
 
 const bell = "\x07"
 
-fn run_view(beacon: Beacon) -> ui.Ending {
+// Its ports leave out `ScreenIo.write` and `Stdout`. On a stalled terminal those block every task,
+// so frames would be timed when the stall ended.
+fn run_view(beacon: Beacon) -> ui.Ending
+    uses tasks, Clock.monotonic, Process.read_clock, LiveStation, LiveBacklog, ScreenIo.implement,
+      ScreenIo.size, ScreenIo.palette, ScreenIo.is_full_screen, ScreenIo.hold, ScreenIo.release,
+      ScreenIo.draw, ScreenIo.read, ScreenIo.wait_for_resize, ScreenIo.suspend {
   var picker = Picker.new(beacon)
   options = ui.Options { theme: view.theme }
-  ui.run(edit picker, options, (edit draft, edit provider) => with ui.View = edit provider {
-    match view.show(edit draft, LiveStation.snapshot(), uptime.now()) {
-      some(:mark_seen(alarm)) => LiveStation.mark_seen(alarm)
-      some(:start_pass) => LiveStation.start_pass()
-      none => {}
-    }
+  with ScreenIo = SlowTerminal {} {
+    ui.run(edit picker, options, (edit draft, edit provider) => with ui.View = edit provider {
+      match view.show(edit draft, LiveStation.snapshot(), uptime.now()) {
+        some(:mark_seen(alarm)) => LiveStation.mark_seen(alarm)
+        some(:start_pass) => LiveStation.start_pass()
+        none => {}
+      }
 
-    // Unlike `write`, this waits its turn, so the bell can't land inside an escape sequence.
-    if LiveStation.take_ring() { _ = ScreenIo.draw(bell) }
-  })
+      // A draw waits its turn, so the bell can't land inside an escape sequence.
+      if LiveStation.take_ring() { _ = ScreenIo.draw(bell) }
+    })
+  }
 }
 
 // Runs the demodulator beside the view, for as long as the view lasts.
@@ -53,17 +62,18 @@ fn watch(beacon: Beacon, command: Command) -> ui.Ending {
   claim after Demodulator.start returned _ { Demodulator.stop called }
   claim after run_view returned _ { Demodulator.stop called }
 
-  // On a stalled terminal, a write blocks every task, and frames would be timed when it ended.
-  claim before ScreenIo.write(_) { Demodulator.stop called }
+  // The one write that can block comes when no more frames are being read.
+  claim before slow_terminal.finish { Demodulator.stop called }
 
   // Clock stands still while the computer sleeps, or jumps when the date is set. So it can't be
   // used for an age or for greying, but only for the libraries' own timers.
   claim never uses Clock except [ui.run, Children.add, Children.wait, Children.stop_all]
 
   var demodulator = Demodulator.start(command)
-  with LiveStation = Station.new(beacon) {
+  with LiveStation = Station.new(beacon), LiveBacklog = Backlog.new() {
     (_, ending) = tasks.race(() => demodulator.follow(), () => run_view(beacon))
     demodulator.stop()
+    slow_terminal.finish()
     ending
   }
 }

@@ -6,6 +6,7 @@ import os
 import pty
 import re
 import select
+import signal
 import struct
 import subprocess
 import termios
@@ -19,12 +20,12 @@ CTRL_L, CTRL_Q = b"\x0c", b"\x11"
 class Viewer:
     """Its demodulator passes on the frames that are sent to a pipe."""
 
-    def __init__(self, name):
+    def __init__(self, name, shell_line="exec cat $0"):
         self.keyboard, self.terminal = pty.openpty()
         fcntl.ioctl(self.terminal, termios.TIOCSWINSZ, struct.pack("4H", 24, 80, 0, 0))
         os.mkfifo(name)
         self.frames = os.open(name, os.O_RDWR)
-        command = [os.environ["PROGRAM"], "-c", "beacon.json", "cat", name]
+        command = [os.environ["PROGRAM"], "-c", "beacon.json", "sh", "-c", shell_line, name]
         streams = {"stdin": self.terminal, "stdout": self.terminal, "stderr": self.terminal}
         self.process = subprocess.Popen(command, **streams)
         self.press(b"", until="Channels")
@@ -55,12 +56,15 @@ class Viewer:
 
     def quit(self):
         self.press(CTRL_Q)
+        self.expect_exit(0)
+
+    def expect_exit(self, code):
         deadline = time.monotonic() + PATIENCE
         while self.process.poll() is None:
             assert time.monotonic() < deadline, "it didn't quit"
             if select.select([self.keyboard], [], [], 0.02)[0]:
                 os.read(self.keyboard, 65536)
-        assert self.process.returncode == 0
+        assert self.process.returncode == code
 
 
 def test_a_value_ages_in_a_stall_after_ctrl_l():
@@ -77,12 +81,29 @@ def test_a_value_ages_in_a_stall_after_ctrl_l():
     viewer.quit()
 
 
+def test_the_demodulator_gets_sigterm_in_a_stall():
+    script = "trap 'echo > released; exit' TERM; sleep 100 & echo ready >&2; wait"
+    viewer = Viewer("unused", script)
+    viewer.press(CTRL_L, until="ready")
+    viewer.stall()
+    viewer.press(b"b")
+    time.sleep(0.5)
+    viewer.process.send_signal(signal.SIGTERM)
+    deadline = time.monotonic() + PATIENCE
+    while not os.path.exists("released"):
+        assert time.monotonic() < deadline, "it wasn't told to stop"
+        time.sleep(0.02)
+    viewer.go_on()
+    viewer.expect_exit(-signal.SIGTERM)
+
+
 channel = {"name": "battery_voltage", "unit": "V", "scale": 2, "offset": 0, "resolution": 0.001}
 with open("beacon.json", "w") as file:
     json.dump({"frame_period_ms": 1000, "cycle": [[{**channel, "low": 6.8}], []]}, file)
 
 for test in [
     test_a_value_ages_in_a_stall_after_ctrl_l,
+    test_the_demodulator_gets_sigterm_in_a_stall,
 ]:
     start = time.monotonic()
     test()
