@@ -420,3 +420,10 @@ test "and whichever run of control keys" (keys: Keys) {
   screen = screen_after_keys_in_stall(keys.map(key => key % 32).filter(key => not is_quit(key)))
   expect screen.contains("Frame 10, 14s ago") and screen.contains("7.400 V 14s overdue")
 }
+
+test "Enter in a stall doesn't end an alarm that came after the screen froze" {
+  Fs.files["beacon.json"] = copy limits_file.bytes
+  Stdin.after(3s, "\t\r")
+  screen = screen_after_stall(4s, [:sleep(2s), prints_all("10,0,3300,130 12,0,3700,130")])
+  expect screen.contains("1 alarm, 1 new") and screen.contains("LOW 6.600 7.400 V")
+}

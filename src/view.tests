@@ -779,6 +779,24 @@ test "letters typed right after marking the last alarm go to the search" {
   expect screen.picker.query == "boo" and screen.alarm_rows().is_empty()
 }
 
+test "at 60 by 12, the watch list and the alarms each show a row, and Enter ends the alarm" {
+  var screen = Screen.of(limits_beacon(), (60, 12))
+  _ = screen.press("boot\r")
+  screen.hear_all("10,0,3300,130 11,1,7 12,0,3700,130")
+  expect screen.rows_in("Watching") == ["boot_count 7 0s"]
+  expect screen.rows_in("Alarms") == ["battery_voltage LOW 6.600 7.400 V 0s new"]
+  expect not screen.press("\t\t\r").text().lower_ascii().contains("alarm")
+}
+
+test "with no room for an alarm's row, Enter does nothing" {
+  var screen = Screen.of(limits_beacon(), (40, 4))
+  screen.hear_all("10,0,3300,130 12,0,3700,130")
+  expect not screen.press("\t\r").text().contains("6.600")
+  screen.session.resize((80, 24))
+  expect screen.top_line().contains("1 alarm, 1 new")
+  expect screen.alarm_rows() == ["battery_voltage LOW 6.600 7.400 V 0s new"]
+}
+
 // One of the keys or clicks that the screen listens for, or a frame.
 type Move = event(choice: u8) | frame(voltage: u8, temperature: u8)
 type Moves = List<Move> where it.size <= 30
