@@ -427,3 +427,44 @@ test "Enter in a stall doesn't end an alarm that came after the screen froze" {
   screen = screen_after_stall(4s, [:sleep(2s), prints_all("10,0,3300,130 12,0,3700,130")])
   expect screen.contains("1 alarm, 1 new") and screen.contains("LOW 6.600 7.400 V")
 }
+
+type InStall = tab | enter | tab_and_enter | down | up | dip | heat
+type StallEvents = List<InStall> where it.size <= 10
+
+test "whatever is pressed in a stall, no alarm or worst value that came in it is marked as seen" (
+  events: StallEvents,
+  has_old_alarm: Bool,
+  is_in_alarms: Bool,
+) {
+  Fs.files["beacon.json"] = copy limits_file.bytes
+  if is_in_alarms { Stdin.after(500ms, "\t") }
+  first = if has_old_alarm { "0,0,3300,130 2,0,3700,130" } else { "2,0,3700,130" }
+  var steps = [prints_all(first), :sleep(1200ms)] + List<ScriptStep>()
+  for index, event in events {
+    (time, counter) = (1200ms + 200ms * index, 4 * index + 4)
+    match event {
+      :tab => Stdin.after(time, "\t")
+      :enter => Stdin.after(time, "\r")
+      :tab_and_enter => Stdin.after(time, "\t\r")
+      :down => Stdin.after(time, "\x1b[B")
+      :up => Stdin.after(time, "\x1b[A")
+      :dip => steps.push(prints_all("{counter},0,1000,130 {counter + 2},0,3700,130"))
+      :heat => steps.push(prints_all("{counter},0,3700,200 {counter + 2},0,3700,130"))
+    }
+
+    steps.push(:sleep(200ms))
+  }
+
+  screen = screen_after_stall(4s, steps)
+  for (event, row) in [(InStall.dip, "LOW 2.000 7.400 V "), (:heat, "HIGH 60.0 25.0 °C ")] {
+    state = screen.cut_text(row).1?.words().get(1)
+    expect (state == "new") == events.has(event)
+  }
+}
+
+test "Enter in a stall still marks an alarm that the frozen screen shows" {
+  Fs.files["beacon.json"] = copy limits_file.bytes
+  Stdin.after(3s, "\t\r")
+  screen = screen_after_stall(4s, [prints_all("10,0,3300,130")])
+  expect screen.contains("1 alarm, 0 new")
+}

@@ -428,13 +428,13 @@ fn Screen.expect_complete_rows(edit self) {
   }
 }
 
-test "from 60 columns up, each watched row in view has all its parts, whatever their sizes" (
+test "from 60 by 12 up, each watched row in view has all its parts, whatever their sizes" (
   shapes: Shapes,
   columns: u8,
   rows: u8,
   seconds: u16,
 ) {
-  var screen = Screen.watching(shapes, (60 + columns % 60, 24 + rows % 12))
+  var screen = Screen.watching(shapes, (60 + columns % 60, 12 + rows % 24))
   screen.elapsed = 1s * seconds
   _ = screen.press("\t")
   for key in [up, down] {
@@ -795,6 +795,63 @@ test "with no room for an alarm's row, Enter does nothing" {
   screen.session.resize((80, 24))
   expect screen.top_line().contains("1 alarm, 1 new")
   expect screen.alarm_rows() == ["battery_voltage LOW 6.600 7.400 V 0s new"]
+}
+
+// Every channel is watched, and has an alarm.
+fn Screen.alarmed(shapes: [Shape], size: (Int, Int)) -> Screen {
+  Screen.watching(
+    shapes.map(shape => Shape {
+      ..shape,
+      raw: max(shape.raw, 1),
+      scale: max(shape.scale, 1),
+      has_high: true,
+    }),
+    size,
+  )
+}
+
+// Returns the alarm in a row, and whether the Alarms panel has that row with its worst value whole.
+fn Screen.look_for_alarm(edit self, row: Size) -> (LimitId, Bool) {
+  (id, alarm) = @station.alarms.in_row(row)
+  words = @selection().words().map(word => copy word)
+
+  // The present value is the same as the worst, but comes after it.
+  before_present = words.first_items(words.find("Now") else words.size)
+  (id, @focus() == "alarms" and before_present.has(alarm.worst.text()))
+}
+
+test "at any size, Enter marks the chosen alarm exactly if its worst value is whole on the screen" (
+  shapes: Shapes,
+  first_size: (u8, u8),
+  size: (u8, u8),
+) {
+  var screen = Screen.alarmed(shapes, (first_size.0, first_size.1 % 30))
+  _ = screen.press("\t\t")
+  screen.session.resize((size.0 % 100, size.1 % 30))
+  for row in 0..shapes.size {
+    (id, is_shown) = screen.look_for_alarm(row)
+    _ = screen.press("\r{down}")
+    expect screen.station.alarms.listed.get(id)?.is_seen == is_shown
+  }
+}
+
+test "from 60 by 12 up, any alarm can be read and marked, unless its value has over 40 digits" (
+  shapes: Shapes,
+  columns: u8,
+  rows: u8,
+) {
+  var screen = Screen.alarmed(
+    shapes.map(shape => Shape { ..shape, places: shape.places % 40 }),
+    (60 + columns % 40, 12 + rows % 16),
+  )
+  _ = screen.press("\t\t")
+  for row in 0..shapes.size {
+    expect screen.look_for_alarm(row).1
+    expect screen.selection()[0] == 97 + row and screen.selection().contains("HIGH")
+    _ = screen.press("\r{down}")
+  }
+
+  expect screen.station.alarms.new_count() == 0
 }
 
 // One of the keys or clicks that the screen listens for, or a frame.
