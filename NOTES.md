@@ -17,6 +17,7 @@ None.
 11. Typing a channel's exact name and Enter watches that channel.
 12. From 80 by 24 up, for names of up to 60 characters, I can always tell which channel a row is: what's shown of a shortened name fits no other channel in the file, with "…" standing for any text.
 13. A stalled terminal never makes a value look younger than it is: ages and greying are true after a stall, whatever keys I pressed during it.
+14. No alarm is marked as seen unless its row is on the screen, with its worst value whole. Otherwise Enter does nothing.
 
 ## Other rules
 - Slots pass while nothing is heard. In a silence, a slot has passed once its frame is half a period late.
@@ -44,7 +45,8 @@ None.
 - A line that's only partly read at Ctrl-N counts in the new pass.
 - Only the raising of an alarm rings the bell, and alarms between two redraws share a ring.
 - An alarm never takes the focus. The alarm list stays at its top whenever the focus is elsewhere. In it, the choice stays on its alarm, or if that goes, moves to the row below or else to the last. If the list empties, even between two redraws, the focus goes to the search.
-- The Alarms panel is below the others, and takes up to half of their rows, or a third when they're stacked.
+- The Alarms panel is below the others, and takes up to half of their rows, or a third when they're stacked, but can always have two lines.
+- From 60 by 12 up, the watch list and the alarms each have room for the chosen row: for an alarm, as far as its worst value. The search's matches give way first, then the headings, and then the search's border.
 - From 60 columns up, a watched row has its name, all of its digits, its `LOW` or `HIGH`, its age and its "overdue". A shortened name keeps at least 12 columns.
 - A row that would crowd out the names is spread: its values go on indented lines below its name, in the watch list and in the alarms. A long unit may be cut there, marked by "…". A value is only cut if it's wider than its panel, not counting the border and the scrollbar.
 - A list shows only whole rows, unless the chosen row is taller than the list.

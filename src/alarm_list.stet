@@ -28,7 +28,7 @@ fn AlarmList.new(
   // pass.
   if alarms.listed.is_empty() and picker.selected_alarm is none { return none }
   selected = follow_selection(edit picker, alarms)
-  var table = Table.new(picker.names, room, AlarmColumn.all.map(column => lists.Column {
+  var table = Table.new(picker.names, room.columns, AlarmColumn.all.map(column => lists.Column {
     title: column.title,
     align: column.align,
     width: column.width,
@@ -49,10 +49,16 @@ fn AlarmList.panel_rows(self, station: Station, now: MonotonicTime) -> Size {
   var lines = 1
   for row in 0..station.alarms.listed.size {
     if lines >= @room.lines { break }
-    lines += @lines(station.alarm_row(row, now)).size
+    lines += @lay_out(station.alarm_row(row, now), @room.lines).lines.size
   }
 
   border + min(lines, @room.lines)
+}
+
+// Returns the rows that the panel needs for its border and the selected alarm's worst value.
+fn AlarmList.least_rows(self, station: Station, now: MonotonicTime) -> Size {
+  if station.alarms.listed.is_empty() { return border }
+  border + @lay_out(station.alarm_row(@selected, now), max_lines: 1).worst_line + 1
 }
 
 // Returns the alarm that the operator has just marked as seen, if any.
@@ -67,13 +73,14 @@ fn AlarmList.panel(
   alarms = station.alarms
   var seen: LimitId? = none
   ui.panel("Alarms", :fixed(columns), :fixed(rows), () => {
-    row = lists.show(
+    room = room_in(columns, rows)
+    (row, page) = lists.show(
       "alarms",
       alarms.listed.size,
       @selected,
-      room_in(columns, rows),
+      room,
       @table.heading(),
-      index => @lines(station.alarm_row(index, now)),
+      index => @lay_out(station.alarm_row(index, now), room.lines).lines,
     )
 
     // Each handler that's offered a key takes a pass, and the selection may move on in any of them.
@@ -84,7 +91,11 @@ fn AlarmList.panel(
     (id, alarm) = alarms.in_row(row)
 
     // If the selected alarm went just as Enter came, the next one mustn't be marked in its place.
-    if is_marked and picker.selected_alarm == alarm.serial { seen = id }
+    if is_marked
+        and picker.selected_alarm == alarm.serial
+        and @is_readable(row, page, station, now, room) {
+      seen = id
+    }
 
     // A click moves the selection in one pass, and the focus only after the next.
     has_just_moved = ui.has_changed("selected row", "{@selected}") or row != @selected
@@ -93,6 +104,20 @@ fn AlarmList.panel(
   })
 
   seen
+}
+
+// Returns whether this row is on the page, with its worst value whole.
+fn AlarmList.is_readable(
+  self,
+  row: Size,
+  page: Page,
+  station: Station,
+  now: MonotonicTime,
+  room: Room,
+) -> Bool {
+  lines = page.rows.get(row - page.first) else return false
+  worst_line = @lay_out(station.alarm_row(row, now), room.lines).worst_line
+  lines.get(worst_line) is some(line) and tui.row_width(line) <= room.columns
 }
 
 // Returns the row to select. If the list has emptied under the operator, it moves the focus too.
@@ -104,9 +129,15 @@ fn follow_selection(edit picker: Picker, alarms: Alarms) -> Size {
   0
 }
 
-fn AlarmList.lines(self, row: AlarmRow) -> List<Line> {
+// An alarm's row, and which of its lines has the worst value.
+data AlarmLines { lines: List<Line>, worst_line: Size }
+
+fn AlarmList.lay_out(self, row: AlarmRow, max_lines: Size) -> AlarmLines {
   (name, cells) = (letters(row.channel.name), alarm_cells(row))
-  if @table.one_line(name, cells) is some(line) { return [line] }
+  if @table.one_line(name, cells) is some(line) {
+    return AlarmLines { lines: [line], worst_line: 0 }
+  }
+
   unit = alarm_cell(:unit, row)
   worst = [Run { text: "Worst" }, alarm_cell(:worst, row)]
   style = present_style(row)
@@ -114,7 +145,9 @@ fn AlarmList.lines(self, row: AlarmRow) -> List<Line> {
   present_unit = @table.unit_after(present, Run { ..unit, style })
   below = @table.spread_words(worst + [@table.unit_after(worst, unit)])
     + @table.spread_words(present + [present_unit, alarm_cell(:overdue, row)])
-  @table.spread(name, cells, below)
+  lines = @table.spread(name, cells, below, max_lines)
+  name_lines = lines.size - below.size
+  AlarmLines { lines, worst_line: name_lines + @table.spread_words(worst).size - 1 }
 }
 
 fn alarm_cells(row: AlarmRow) -> List<Run> {

@@ -8,8 +8,8 @@ pub type Line = List<Run>
 // A shortened name keeps 12 columns, beside its "…" and the one that a wide letter may leave empty.
 const min_name_columns = 14
 
-// A unit is never cut to less than this.
-const min_unit_columns = 12
+// A unit that's cut keeps a letter, even a wide one, and its "…".
+const min_unit_columns = 3
 
 // The lines after a row's first are indented, so that they don't pass for other rows.
 const indent = 2
@@ -20,15 +20,16 @@ pub data Room { columns: Size, lines: Size }
 // One of the columns after the name. A status stays beside the name when a row is spread.
 pub data Column { title: Text, align: ui.Align, width: Size, is_status: Bool }
 
+// The columns of a list that's `width` wide.
 pub type Table {
   names: Frozen<Names>,
-  room: Room,
+  width: Size,
   columns: List<Column>,
   least_name_width: Size = "Channel".size,
 }
 
-pub fn Table.new(names: Frozen<Names>, room: Room, columns: [Column]) -> Table {
-  Table { names, room, columns }
+pub fn Table.new(names: Frozen<Names>, width: Size, columns: [Column]) -> Table {
+  Table { names, width, columns }
 }
 
 // Widens the columns for a row, unless that would crowd out the names. Such a row is spread, and
@@ -36,13 +37,13 @@ pub fn Table.new(names: Frozen<Names>, room: Room, columns: [Column]) -> Table {
 pub fn Table.make_room(edit self, name: Str, cells: [Run]) {
   name_width = max(@least_name_width, min(tui.display_width(name), min_name_columns))
   widths = List.filled_by(cells.size, at => max(@columns[at].width, width_of(cells[at])))
-  if name_width + widths.sum(width => width + 1) > @room.columns { return }
+  if name_width + widths.sum(width => width + 1) > @width { return }
   @least_name_width = name_width
   for at, width in widths { @columns[at].width = width }
 }
 
 fn Table.name_columns(self) -> Size {
-  max(@room.columns - @columns.sum(column => column.width + 1), 0)
+  max(@width - @columns.sum(column => column.width + 1), 0)
 }
 
 pub fn Table.heading(self) -> Line {
@@ -65,14 +66,14 @@ pub fn Table.one_line(self, name: [Run], cells: [Run]) -> Line? {
 }
 
 // Returns a row that's spread: its name and its status, and then the lines that go below them.
-pub fn Table.spread(self, name: [Run], cells: [Run], below: [Line]) -> List<Line> {
+pub fn Table.spread(self, name: [Run], cells: [Run], below: [Line], max_lines: Size) -> List<Line> {
   var status = List<Run>()
   for at, column in @columns {
     if column.is_status { status += column.aligned(cells[at]) }
   }
 
-  name_columns = max(@room.columns - tui.row_width(status), min(@room.columns, min_name_columns))
-  var lines = @names.lines(name, name_columns, max_lines: @room.lines - below.size)
+  name_columns = max(@width - tui.row_width(status), min(@width, min_name_columns))
+  var lines = @names.lines(name, name_columns, max_lines - below.size)
   last = lines.pop() else panic("a name takes a line")
   lines + [padded(last, name_columns) + status] + below
 }
@@ -82,7 +83,7 @@ pub fn Table.spread_words(self, words: [Run]) -> List<Line> {
   var lines = List<Line>()
   for word in words {
     if word.text.is_empty() { continue }
-    left = @room.columns - width_of(word)
+    left = @width - width_of(word)
     if edit lines.last() is some(line) and tui.row_width(line) < left {
       line.extend([spaces(1), word])
     } else {
@@ -93,10 +94,11 @@ pub fn Table.spread_words(self, words: [Run]) -> List<Line> {
   lines
 }
 
-// Returns a spread row's unit, cut to fit on a line after these words if that leaves enough of it.
+// Returns a spread row's unit, cut to fit after these words, or else on a line of its own.
 pub fn Table.unit_after(self, words: [Run], unit: Run) -> Run {
-  left = @room.columns - indent - words.sum(word => width_of(word) + 1)
-  Run { ..unit, text: tui.truncate(unit.text, max(left, min_unit_columns)) }
+  left = @width - indent - words.sum(word => width_of(word) + 1)
+  columns = if left >= min_unit_columns { left } else { max(@width - indent, 0) }
+  Run { ..unit, text: tui.truncate(unit.text, columns) }
 }
 
 // Includes the gap before the cell.
@@ -115,7 +117,7 @@ fn spaces(count: Int) -> Run { Run { text: " ".repeat(max(count, 0)) } }
 fn width_of(cell: Run) -> Size { tui.display_width(cell.text) }
 
 // The rows that are in view, from the row at `first`.
-data Page { first: Size, rows: List<List<Line>> }
+pub data Page { first: Size, rows: List<List<Line>> }
 
 fn Page.end(self) -> Size { @first + @rows.size }
 
@@ -152,7 +154,7 @@ fn Page.grow_up(edit self, top: Size, height: Size, lines_of: fn(Size) -> List<L
   }
 }
 
-// Draws a list, and returns its selected row. Half of a row could be a value with no name, so the
+// Draws a list, and returns its selected row and what's in view. Half of a row could be a value with no name, so the
 // list is made just as tall as the rows that fit.
 pub fn show(
   name: Str,
@@ -162,7 +164,7 @@ pub fn show(
   heading: Line? = none,
   takes_focus: Bool = true,
   lines_of: fn(Size) -> List<Line>,
-) -> Size {
+) -> (Size, Page) {
   chosen = min(selected, max(count - 1, 0))
   var lines_left = room.lines
 
@@ -189,5 +191,5 @@ pub fn show(
     ui.scroll_to(name, page.first)
   }
 
-  moved_to
+  (moved_to, page)
 }

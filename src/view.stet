@@ -6,7 +6,7 @@ import extra/term_ui as ui
 import extra/tui { Run, Style }
 import ./alarms { Alarms, LimitId }
 import ./beacon { Beacon, Channel, ChannelId }
-import ./lists { Line, Room, Table }
+import ./lists { Line, Page, Room, Table }
 import ./names { as_drawn, letters }
 import ./picker { Picker }
 import ./station { AlarmRow, Reading, Station }
@@ -29,6 +29,9 @@ const min_side_by_side_columns = 80
 // A panel's border takes two rows and two columns, and its list's scrollbar takes one more column.
 const border = 2
 
+// With fewer rows than this, the search has only its input.
+const min_search_rows = border + 1
+
 // The watch list's columns after the name, with the least width of each.
 table Column | title: Str | align: ui.Align | width: Size    | is_status: Bool {
   value      | "Value"    | :right          | "Value".size   | false
@@ -45,29 +48,7 @@ pub fn show(edit picker: Picker, station: Station, now: MonotonicTime) -> Reques
   _ = ui.every("redraw", redraw_interval)
   reception_line(station, now)
   var seen: LimitId? = none
-  ui.with_size((columns, rows) => {
-    is_side_by_side = columns >= min_side_by_side_columns
-    max_alarm_rows = if is_side_by_side { rows / 2 } else { rows / 3 }
-    alarms = AlarmList.new(edit picker, station, now, room_in(columns, max(max_alarm_rows, 4)))
-    alarm_rows = alarms?.panel_rows(station, now) else 0
-    upper_rows = max(rows - alarm_rows, 0)
-    if is_side_by_side {
-      search_columns = columns * 30 / 100
-      ui.row(height: :fixed(upper_rows), () => {
-        search_panel(edit picker, station.beacon, search_columns, upper_rows)
-        watch_panel(edit picker, station, now, columns - search_columns, upper_rows)
-      })
-    } else {
-      search_rows = min(rows * 40 / 100, upper_rows)
-      search_panel(edit picker, station.beacon, columns, search_rows)
-      watch_panel(edit picker, station, now, columns, upper_rows - search_rows)
-    }
-
-    if alarms is some(list) {
-      seen = list.panel(edit picker, station, now, columns, alarm_rows)
-    }
-  })
-
+  ui.with_size((columns, rows) => { seen = panels(edit picker, station, now, columns, rows) })
   demodulator_line(station)
   help_line(picker, station.alarms)
   if ui.is_pressed(:char('q'), mods: :ctrl) { ui.quit() }
@@ -78,27 +59,64 @@ pub fn show(edit picker: Picker, station: Station, now: MonotonicTime) -> Reques
   :mark_seen(try seen)
 }
 
+// Returns the alarm that the operator has just marked as seen, if any.
+fn panels(
+  edit picker: Picker,
+  station: Station,
+  now: MonotonicTime,
+  columns: Size,
+  rows: Size,
+) -> LimitId? {
+  is_side_by_side = columns >= min_side_by_side_columns
+  search_columns = if is_side_by_side { columns * 30 / 100 } else { columns }
+  watch_columns = if is_side_by_side { columns - search_columns } else { columns }
+  watched = WatchList.new(picker, station, now, room_in(watch_columns, rows).columns)
+
+  // The alarms can always have two lines, which is enough for a name and a worst value.
+  max_alarm_rows = max(if is_side_by_side { rows / 2 } else { rows / 3 }, border + 2)
+  alarms = AlarmList.new(edit picker, station, now, room_in(columns, max_alarm_rows))
+  var alarm_rows = min(alarms?.panel_rows(station, now) else 0, rows)
+  if is_side_by_side {
+    ui.row(height: :fixed(rows - alarm_rows), () => {
+      search_panel(edit picker, station.beacon, search_columns, rows - alarm_rows)
+      watched.panel(edit picker, station, now, watch_columns, rows - alarm_rows)
+    })
+  } else {
+    // On a short screen, the search's matches give way first, then the headings, and then the
+    // search's border.
+    spare = rows - watched.least_rows(picker, station, now)
+    least_alarm_rows = alarms?.least_rows(station, now) else 0
+    alarm_rows = min(alarm_rows, max(spare - min_search_rows, least_alarm_rows))
+    search_rows = if spare - alarm_rows >= min_search_rows {
+      min(max(rows * 40 / 100, min_search_rows), spare - alarm_rows)
+    } else {
+      min(rows, 1)
+    }
+
+    alarm_rows = min(alarm_rows, rows - search_rows)
+    search_panel(edit picker, station.beacon, columns, search_rows)
+    watched.panel(edit picker, station, now, columns, rows - search_rows - alarm_rows)
+  }
+
+  (try alarms).panel(edit picker, station, now, columns, alarm_rows)
+}
+
 // Returns the room for a list in a panel of this size.
 fn room_in(columns: Size, rows: Size) -> Room {
   Room { columns: max(columns - border - 1, 0), lines: max(rows - border, 0) }
 }
 
 fn search_panel(edit picker: Picker, beacon: Beacon, columns: Size, rows: Size) {
-  ui.panel("Channels", :fixed(columns), :fixed(rows), () => {
-    channel_search(edit picker, beacon, room_in(columns, rows))
-  })
-}
-
-fn watch_panel(
-  edit picker: Picker,
-  station: Station,
-  now: MonotonicTime,
-  columns: Size,
-  rows: Size,
-) {
-  ui.panel("Watching", :fixed(columns), :fixed(rows), () => {
-    watch_list(edit picker, station, now, room_in(columns, rows))
-  })
+  // The component keeps the focus and the cursor as the border comes and goes.
+  if rows >= min_search_rows {
+    ui.panel("Channels", :fixed(columns), :fixed(rows), () => {
+      ui.component("picker", () => channel_search(edit picker, beacon, room_in(columns, rows)))
+    })
+  } else {
+    ui.column(:fixed(columns), :fixed(rows), () => {
+      ui.component("picker", () => channel_search(edit picker, beacon, room_in(columns, rows)))
+    })
+  }
 }
 
 fn demodulator_line(station: Station) {
@@ -157,7 +175,7 @@ fn channel_search(edit picker: Picker, beacon: Beacon, room: Room) {
 
   // The input and the separator have taken two lines.
   left = Room { ..room, lines: max(room.lines - 2, 0) }
-  picker.selected_match = lists.show(
+  (picker.selected_match, _) = lists.show(
     "matches",
     picker.matches.size,
     picker.selected_match,
@@ -190,15 +208,14 @@ fn highlighted(name: Str, query: Str) -> List<Run> {
   runs
 }
 
-fn watch_list(edit picker: Picker, station: Station, now: MonotonicTime, room: Room) {
-  if picker.watched.is_empty() {
-    return ui.text("Type part of a channel's name, and press Enter to watch it.", style: hint)
-  }
+// The watch list as it's laid out for one pass.
+type WatchList { columns: List<Column>, table: Table }
 
+fn WatchList.new(picker: Picker, station: Station, now: MonotonicTime, width: Size) -> WatchList {
   // The column for LOW and HIGH takes no room unless it could be needed.
   has_limits = picker.watched.any(id => station.beacon.channel(id).has_limits())
   columns = Column.all.filter(column => column != :limit or has_limits)
-  var table = Table.new(picker.names, room, columns.map(column => lists.Column {
+  var table = Table.new(picker.names, width, columns.map(column => lists.Column {
     title: column.title,
     align: column.align,
     width: column.width,
@@ -210,18 +227,46 @@ fn watch_list(edit picker: Picker, station: Station, now: MonotonicTime, room: R
     table.make_room(channel.name, columns.map(column => watch_cell(column, channel, reading)))
   }
 
-  picker.selected_watched = lists.show(
-    "watched",
-    picker.watched.size,
-    picker.selected_watched,
-    room,
-    table.heading(),
-    row => {
-      id = picker.watched[row]
-      watch_lines(table, columns, station.beacon.channel(id), station.reading(id, now))
-    },
-  )
+  WatchList { columns, table }
+}
 
+// Returns the rows that the panel needs for its border and the selected row.
+fn WatchList.least_rows(self, picker: Picker, station: Station, now: MonotonicTime) -> Size {
+  id = picker.watched.get(picker.selected_watched) else return border + 1
+  border + @lines(station.beacon.channel(id), station.reading(id, now), max_lines: 1).size
+}
+
+fn WatchList.panel(
+  self,
+  edit picker: Picker,
+  station: Station,
+  now: MonotonicTime,
+  columns: Size,
+  rows: Size,
+) {
+  ui.panel("Watching", :fixed(columns), :fixed(rows), () => {
+    if picker.watched.is_empty() {
+      return ui.text("Type part of a channel's name, and press Enter to watch it.", style: hint)
+    }
+
+    room = room_in(columns, rows)
+    (picker.selected_watched, _) = lists.show(
+      "watched",
+      picker.watched.size,
+      picker.selected_watched,
+      room,
+      @table.heading(),
+      row => {
+        id = picker.watched[row]
+        @lines(station.beacon.channel(id), station.reading(id, now), room.lines)
+      },
+    )
+
+    watch_list_keys(edit picker, station.beacon)
+  })
+}
+
+fn watch_list_keys(edit picker: Picker, beacon: Beacon) {
   if ui.is_pressed(:delete) or ui.is_pressed(:backspace) {
     picker.unwatch_selected()
 
@@ -229,7 +274,7 @@ fn watch_list(edit picker: Picker, station: Station, now: MonotonicTime, room: R
     if picker.watched.is_empty() { ui.focus("search") }
   }
 
-  keys_back_to_search(edit picker, station.beacon)
+  keys_back_to_search(edit picker, beacon)
 }
 
 fn keys_back_to_search(edit picker: Picker, beacon: Beacon) {
@@ -244,13 +289,13 @@ fn keys_back_to_search(edit picker: Picker, beacon: Beacon) {
   })
 }
 
-fn watch_lines(table: Table, columns: [Column], channel: Channel, reading: Reading?) -> List<Line> {
+fn WatchList.lines(self, channel: Channel, reading: Reading?, max_lines: Size) -> List<Line> {
   name = letters(channel.name, watch_style(reading))
-  cells = columns.map(column => watch_cell(column, channel, reading))
-  if table.one_line(name, cells) is some(line) { return [line] }
+  cells = @columns.map(column => watch_cell(column, channel, reading))
+  if @table.one_line(name, cells) is some(line) { return [line] }
   value = watch_cell(:value, channel, reading)
-  unit = table.unit_after([value], watch_cell(:unit, channel, reading))
-  table.spread(name, cells, table.spread_words([value, unit]))
+  unit = @table.unit_after([value], watch_cell(:unit, channel, reading))
+  @table.spread(name, cells, @table.spread_words([value, unit]), max_lines)
 }
 
 // An overdue row also says so in words, for a terminal with no colors.

@@ -403,7 +403,7 @@ fn is_cut_from(word: Str, text: Str) -> Bool {
 
 // Checks every row in view, and that the chosen one is among them.
 fn Screen.expect_complete_rows(edit self) {
-  rows = @rows_in("Watching")
+  (rows, line_count) = (@rows_in("Watching"), @panel_lines("Watching").size)
   top = @render().text().lines().first_where(line => line.contains("╭ Watching"))
     else panic("it's there")
   list_columns = tui.display_width(top.cut_text("╭ Watching").1 else "") + " Watching".size - 2
@@ -424,7 +424,12 @@ fn Screen.expect_complete_rows(edit self) {
 
     expect words.has(age_text(reading.age)) and words.has("overdue") == reading.is_overdue
     expect words.has("HIGH") == (reading.outside is not none)
-    expect channel.unit.is_empty() or words.any(word => is_cut_from(word, channel.unit))
+
+    // A value that fills its line leaves its unit to a third, which a short list may not have.
+    is_crowded_out = value.size > list_columns - 6 and line_count == 2
+    expect channel.unit.is_empty()
+      or is_crowded_out
+      or words.any(word => is_cut_from(word, channel.unit))
   }
 }
 
