@@ -35,6 +35,7 @@ None.
 - If the demodulator exits, the screen says so and the values stay, going grey in their time. It isn't restarted.
 - At the end, the demodulator and all that it started get SIGTERM, and SIGKILL two seconds later. So does whatever it leaves running if it exits first, so a script has to wait for its programs.
 - While the terminal is stalled, frames are still read, and keys take effect when it goes on. Ctrl-L redraws the screen.
+- Enter goes by the last screen that the terminal took before the key. So in a stall it only marks an alarm that the frozen screen shows, and it does nothing if the worst value has changed since the last redraw. Keys that come together with Enter are drawn first, unless the terminal is stalled.
 - Ctrl-Z does nothing, since frames that piled up during a suspension would pass for new ones.
 - In the search, a name that's just what was typed comes first, then any that differ from it only in the case of A to Z, and then the other matches. Spaces around the text or a name only count between names that differ in nothing else. A capital letter makes the search heed case, so `T1` doesn't find `t1`.
 - The watch list is in the order picked, has each channel once, and isn't saved.

@@ -90,12 +90,12 @@ fn AlarmList.panel(
     if alarms.listed.is_empty() { return }
     (id, alarm) = alarms.in_row(row)
 
+    picker.alarms_in_view = @sightings(page, station, now, room)
+    sighting = Sighting { serial: alarm.serial, worst: alarm.worst }
+    is_shown = picker.alarms_in_view.has(sighting) and picker.alarms_on_screen.has(sighting)
+
     // If the selected alarm went just as Enter came, the next one mustn't be marked in its place.
-    if is_marked
-        and picker.selected_alarm == alarm.serial
-        and @is_readable(row, page, station, now, room) {
-      seen = id
-    }
+    if is_marked and is_shown and picker.selected_alarm == alarm.serial { seen = id }
 
     // A click moves the selection in one pass, and the focus only after the next.
     has_just_moved = ui.has_changed("selected row", "{@selected}") or row != @selected
@@ -106,18 +106,25 @@ fn AlarmList.panel(
   seen
 }
 
-// Returns whether this row is on the page, with its worst value whole.
-fn AlarmList.is_readable(
+// Returns the alarms on the page whose worst values are whole.
+fn AlarmList.sightings(
   self,
-  row: Size,
   page: Page,
   station: Station,
   now: MonotonicTime,
   room: Room,
-) -> Bool {
-  lines = page.rows.get(row - page.first) else return false
-  worst_line = @lay_out(station.alarm_row(row, now), room.lines).worst_line
-  lines.get(worst_line) is some(line) and tui.row_width(line) <= room.columns
+) -> List<Sighting> {
+  var found = List<Sighting>()
+  for offset, lines in page.rows {
+    row = page.first + offset
+    worst_line = @lay_out(station.alarm_row(row, now), room.lines).worst_line
+    if lines.get(worst_line) is some(line) and tui.row_width(line) <= room.columns {
+      (_, alarm) = station.alarms.in_row(row)
+      found.push(Sighting { serial: alarm.serial, worst: alarm.worst })
+    }
+  }
+
+  found
 }
 
 // Returns the row to select. If the list has emptied under the operator, it moves the focus too.

@@ -42,9 +42,7 @@ pub fn Table.make_room(edit self, name: Str, cells: [Run]) {
   for at, width in widths { @columns[at].width = width }
 }
 
-fn Table.name_columns(self) -> Size {
-  max(@width - @columns.sum(column => column.width + 1), 0)
-}
+fn Table.name_columns(self) -> Size { max(@width - @columns.sum(column => column.width + 1), 0) }
 
 pub fn Table.heading(self) -> Line {
   style = Style { bold: true }
@@ -154,8 +152,8 @@ fn Page.grow_up(edit self, top: Size, height: Size, lines_of: fn(Size) -> List<L
   }
 }
 
-// Draws a list, and returns its selected row and what's in view. Half of a row could be a value with no name, so the
-// list is made just as tall as the rows that fit.
+// Draws a list, and returns its selected row and what's in view. Half of a row could be a value
+// with no name, so the list is made just as tall as the rows that fit.
 pub fn show(
   name: Str,
   count: Size,

@@ -44,6 +44,7 @@ fn run_view(beacon: Beacon) -> ui.Ending
   options = ui.Options { theme: view.theme }
   with ScreenIo = SlowTerminal {} {
     ui.run(edit picker, options, (edit draft, edit provider) => with ui.View = edit provider {
+      if LiveBacklog.take_caught_up() { draft.note_drawn() }
       match view.show(edit draft, LiveStation.snapshot(), uptime.now()) {
         some(:mark_seen(alarm)) => LiveStation.mark_seen(alarm)
         some(:start_pass) => LiveStation.start_pass()

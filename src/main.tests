@@ -468,3 +468,20 @@ test "Enter in a stall still marks an alarm that the frozen screen shows" {
   screen = screen_after_stall(4s, [prints_all("10,0,3300,130")])
   expect screen.contains("1 alarm, 0 new")
 }
+
+test "Enter doesn't end an alarm whose worst value has changed since the last redraw" {
+  screen = screen_after_race("\t", "2,0,1000,130 4,0,3700,130", "\r", 1050ms)
+  expect screen.contains("battery_voltage LOW 2.000 7.400 V 1s new")
+}
+
+test "keys that come together with Enter are drawn before it marks an alarm" {
+  channels = List.filled_by(30, position => """
+    \{"name": "probe_{position}", "scale": 1, "offset": 0, "resolution": 1, "high": 0}
+    """)
+  Fs.files["beacon.json"] =
+    "\{\"frame_period_ms\": 60000, \"cycle\": [[{channels.join(",")}]]}".into_bytes()
+  Stdin.after(1s, "\t\x1b[F\r\t")
+  steps = [prints(0, 0, List.filled(29, 1) + [777]), prints(1, 0, List.filled(30, 0)), :sleep(1h)]
+  expect screen_on_quitting(2s, Script { steps }).contains("29 alarms, 29 new")
+  expect Stdout.out.contains("777")
+}

@@ -8,7 +8,7 @@ import ./alarms { Alarms, LimitId }
 import ./beacon { Beacon, Channel, ChannelId }
 import ./lists { Line, Page, Room, Table }
 import ./names { as_drawn, letters }
-import ./picker { Picker }
+import ./picker { Picker, Sighting }
 import ./station { AlarmRow, Reading, Station }
 
 const matched_letter = Style { color: :yellow, bold: true }
@@ -48,6 +48,7 @@ pub fn show(edit picker: Picker, station: Station, now: MonotonicTime) -> Reques
   _ = ui.every("redraw", redraw_interval)
   reception_line(station, now)
   var seen: LimitId? = none
+  picker.alarms_in_view = []
   ui.with_size((columns, rows) => { seen = panels(edit picker, station, now, columns, rows) })
   demodulator_line(station)
   help_line(picker, station.alarms)

@@ -26,6 +26,7 @@ fn Screen.of(beacon: Beacon, size: (Int, Int) = (80, 24)) -> Screen {
 
 fn Screen.render(edit self) -> Frame {
   @session.render((edit provider) => with ui.View = edit provider {
+    @picker.note_drawn()
     match show(edit @picker, @station, at(@elapsed)) {
       some(:mark_seen(alarm)) => @station.mark_seen(alarm)
       some(:start_pass) => @station.start_pass()

@@ -81,6 +81,24 @@ def test_a_value_ages_in_a_stall_after_ctrl_l():
     viewer.quit()
 
 
+def test_enter_in_a_stall_leaves_an_alarm_that_came_in_it():
+    viewer = Viewer("dip")
+    viewer.send("8,0,3700")
+    viewer.wait_for("Frame 8")
+    viewer.stall()
+    time.sleep(1.2)  # By then a redraw is waiting, so the bell has to wait behind it.
+    viewer.send("10,0,3300")
+    viewer.send("12,0,3700")
+    time.sleep(1)
+    viewer.press(b"\t\r")
+    time.sleep(1)
+    viewer.go_on()
+    viewer.wait_for("Enter mark as seen")
+    viewer.press(b"\tboo" + CTRL_L, until=r"boo [\s\S]*LOW 6\.600 7\.400 V .* new")
+    viewer.press(b"\t\r" + CTRL_L, until=r"\d+s ago 3 good")
+    viewer.quit()
+
+
 def test_the_demodulator_gets_sigterm_in_a_stall():
     script = "trap 'echo > released; exit' TERM; sleep 100 & echo ready >&2; wait"
     viewer = Viewer("unused", script)
@@ -103,6 +121,7 @@ with open("beacon.json", "w") as file:
 
 for test in [
     test_a_value_ages_in_a_stall_after_ctrl_l,
+    test_enter_in_a_stall_leaves_an_alarm_that_came_in_it,
     test_the_demodulator_gets_sigterm_in_a_stall,
 ]:
     start = time.monotonic()
