@@ -794,6 +794,16 @@ test "at 60 by 12, the watch list and the alarms each show a row, and Enter ends
   expect not screen.press("\t\t\r").text().lower_ascii().contains("alarm")
 }
 
+test "at 60 by 12, two wide rows take the search's border, and leave its focus and cursor alone" {
+  var screen = Screen.of(Beacon.parse(wide_file), (60, 12))
+  _ = screen.press("\rwde\x1b[D\x1b[D")
+  screen.hear_all("10,0,9223372036854775807 15,1")
+  expect screen.press("i").text().lines()[1].starts_with("wide ")
+  expect screen.focus() == "search" and screen.picker.query == "wide"
+  expect screen.rows_in("Watching") == ["wide_counter HIGH 0s overdue {wide_value} V"]
+  expect screen.rows_in("Alarms") == ["wide_counter HIGH 0s new Worst {wide_value} V"]
+}
+
 test "with no room for an alarm's row, Enter does nothing" {
   var screen = Screen.of(limits_beacon(), (40, 4))
   screen.hear_all("10,0,3300,130 12,0,3700,130")
