@@ -1,7 +1,9 @@
 # Notes
 
 ## Open questions
-None.
+- **Should a channel file be refused if two whole names look the same?** Names that differ only in spaces at the end, in control characters or in how an accent is encoded can't be told apart on the screen, whatever rule 12 says. Today such a file is accepted.
+- **Should Enter wait for the terminal to confirm what it shows?** A stall is only noticed once the terminal has refused output for a tenth of a second. Until a stalled link's buffers are full, what has been sent counts as on the screen for rule 14. Asking the terminal would close that gap, but Enter would then never work on one that doesn't answer.
+- **Should Ctrl-N take effect during a stall?** Today it waits for the stall to end, like any key, so it also zeroes the lines that were read in between. That falls short of rule 10 (REVIEWS.md has the steps).
 
 ## Rules that must always hold
 1. A frame whose checksum fails never changes a value that I see.

@@ -10,14 +10,20 @@ Type `bvolt` and press Enter. The battery's voltage dips after ten seconds. For 
 
 | Key | What it does |
 |-|-|
-| letters | Search for a channel. Spaces separate parts, which may come in any order |
+| letters | Search for a channel. Spaces separate parts, which may come in any order. A whole name is the first match |
 | ↑ ↓ | Choose a row |
-| Enter | Watch the chosen channel, or in the alarms, mark the chosen one as seen |
+| Enter | Watch the chosen channel, or in the alarms, mark the chosen one as seen if it's on the screen |
 | Esc | Clear the search, or go back to it |
 | Tab | Go round the search, the watch list and the alarms, skipping an empty list |
 | Delete or Backspace | In the watch list, stop watching the chosen channel |
 | Ctrl-N | Start a new pass: zero the counts, and clear the alarms that you've marked as seen |
+| Ctrl-L | Redraw the screen |
 | Ctrl-Q or Ctrl-C | Stop the demodulator and quit |
+
+## The screen's size
+- **From 80 by 24 up, for names of up to 60 characters,** you can tell which channel each row is. What's shown of a shortened name fits no other channel in the file, with "…" standing for any text. If no cut will do, the name is shown whole on more lines.
+- **From 60 by 12 up,** the watch list and the alarms each show at least the chosen row, though an alarm's may stop at its worst value. A watched row has its name, all of its digits, its `LOW` or `HIGH`, its age and its "overdue", on more lines if it needs them. A long unit may be cut, and a value that's wider than its panel ends in "…".
+- **At any size,** Enter marks an alarm only if its row is on the screen, with its worst value whole. If it does nothing, make the window larger.
 
 ## The channel file
 ```json
@@ -91,13 +97,16 @@ Repeats and restarts limit the rules for greying and alarms:
 
 However the view ends, short of a crash, the program goes on to stop the demodulator. That it does stop is only tested.
 
+The view can't make a blocking write to the terminal, and what it leaves to be written at the end waits until the demodulator has been told to stop. That ages and greying are true after a stall is only tested.
+
 ## What's only tested
 - Cutting the demodulator's output into lines, keeping its messages apart from its frames, and noting when each came.
 - That the clock for ages and greying counts time for which the computer is asleep. That's tested on a simulated sleep.
 - That the checksum is the same as zlib's.
 - Reading the channel file, though the digits and places of a resolution or a limit are proved to be those of its text.
-- The search and the screen: that each row has its own channel's value, age, color and word, that a watched value with no room ends in "…", and that a name with no room loses its middle.
+- The search and the screen: that each row has its own channel's value, age, color and word, that a whole name is the first match, and all that's said above about the screen's size.
 - The alarm list: its order, its rows, the count, the focus and the choice, and that only Enter marks an alarm as seen, and only the chosen one.
+- That Enter leaves an alarm that isn't on the screen, even one that came while the terminal was stalled.
 - That Ctrl-N starts a new pass wherever the focus is, and leaves the search, the watch list and the demodulator alone.
 - The bell.
 - Whole runs of alarms with late, repeated and damaged frames, against a model that forgets no frame.
