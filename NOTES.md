@@ -1,10 +1,5 @@
 # Notes
 
-## Open questions
-- **Should a channel file be refused if two whole names look the same?** Names that differ only in spaces at the end, in control characters or in how an accent is encoded can't be told apart on the screen, whatever rule 12 says. Today such a file is accepted.
-- **Should Enter wait for the terminal to confirm what it shows?** A stall is only noticed once the terminal has refused output for a tenth of a second. Until a stalled link's buffers are full, what has been sent counts as on the screen for rule 14. Asking the terminal would close that gap, but Enter would then never work on one that doesn't answer.
-- **Should Ctrl-N take effect during a stall?** Today it waits for the stall to end, like any key, so it also zeroes the lines that were read in between. That falls short of rule 10 (REVIEWS.md has the steps).
-
 ## Rules that must always hold
 1. A frame whose checksum fails never changes a value that I see.
 2. A value goes grey exactly when two of its slots have passed without a good frame carrying it, even as the counter wraps to zero.
@@ -15,11 +10,11 @@
 7. No reading outside its limits is lost, however briefly it lasted: its alarm stays listed, with a worst value at least that bad, until I've marked that alarm as seen. So Ctrl-N keeps the alarms that I haven't marked.
 8. An alarm's worst value is one that a good frame carried for that channel, outside that limit. A frame whose checksum fails never raises, changes or ends an alarm.
 9. Starting a new pass changes no value, age or greying, then or later.
-10. The counts are exactly the lines read since I last pressed Ctrl-N, or since the start if I haven't.
+10. The counts are exactly the lines read since I last pressed Ctrl-N, or since the start if I haven't. If I press it in a stall, it takes effect when the stall ends, and the counts start from there.
 11. Typing a channel's exact name and Enter watches that channel.
-12. From 80 by 24 up, for names of up to 60 characters, I can always tell which channel a row is: what's shown of a shortened name fits no other channel in the file, with "…" standing for any text.
+12. From 80 by 24 up, for names of up to 60 characters, I can always tell which channel a row is: what's shown of a shortened name fits no other channel in the file, with "…" standing for any text. This stops at names that differ only in trailing spaces, control characters or an accent's encoding, which look the same.
 13. A stalled terminal never makes a value look younger than it is: ages and greying are true after a stall, whatever keys I pressed during it.
-14. No alarm is marked as seen unless its row is on the screen, with its worst value whole. Otherwise Enter does nothing.
+14. No alarm is marked as seen unless its row is on the screen, with its worst value whole. Otherwise Enter does nothing. Until a stalled link's buffers are full, what was sent counts as on the screen.
 
 ## Other rules
 - Slots pass while nothing is heard. In a silence, a slot has passed once its frame is half a period late.

@@ -66,6 +66,14 @@ That's the counter (0 to 65535), the slot, and a raw integer for each of that sl
 
 The top line counts a line as bad if its checksum is wrong or missing. The latest line of the demodulator's standard error is shown at the bottom.
 
+## Limits
+A *stall* is a time when the terminal takes no output, as on a bad SSH link.
+- A key that's pressed in a stall takes effect when the stall ends. So Ctrl-N also zeroes the lines read in between, and Ctrl-Q waits.
+- A stall isn't noticed until the link's buffers are full. Until then, what was sent counts as on the screen.
+- If a signal ends the program and the stall outlasts it, the terminal isn't put back.
+- After SIGSTOP and SIGCONT, the frames that piled up pass for new ones.
+- Names that differ only in trailing spaces, control characters or an accent's encoding are accepted, and look the same.
+
 ## What's proved
 From a line to the values:
 - A line whose checksum fails changes no value, age or greying. Nor does a line that's too long or doesn't fit the channel file, a message from the demodulator, its exit, or a new pass.
