@@ -194,6 +194,13 @@ test "it says so if there's no terminal, and starts nothing" {
   expect Exec.calls.is_empty()
 }
 
+test "a bad command line says what's missing" {
+  (command_line, message) =
+    each(("", "--channels is needed"), ("-c beacon.json", "too few arguments"))
+  Env.arguments = command_line.words().map(word => copy word)
+  expect main() == 2 and Log.lines.any(line => line.contains(message))
+}
+
 test "a bad channel file is reported before the screen is taken" {
   Fs.files["beacon.json"] = copy channel_file.replace("0.001", "-1").bytes
   expect main() == 2 and Stdout.out.is_empty()
@@ -467,6 +474,15 @@ test "Enter in a stall still marks an alarm that the frozen screen shows" {
   Stdin.after(3s, "\t\r")
   screen = screen_after_stall(4s, [prints_all("10,0,3300,130")])
   expect screen.contains("1 alarm, 0 new")
+}
+
+test "Ctrl-N in a stall takes effect at its end, so it also zeroes the lines read in between" {
+  Fs.files["beacon.json"] = copy limits_file.bytes
+  Stdin.after(3s, ctrl_n)
+  steps = [prints_all("10,0,3300,130"), :sleep(4s), prints_all("11,1,7 12,0,3700,130")]
+  screen = screen_after_stall(4500ms, steps)
+  expect screen.contains("Frame 12, 0s ago 1 alarm, 1 new 0 good")
+  expect screen.contains("battery_voltage LOW 6.600 7.400 V")
 }
 
 test "Enter doesn't end an alarm whose worst value has changed since the last redraw" {

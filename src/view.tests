@@ -9,6 +9,7 @@ import ./units { Limit, Resolution, Value }
 const down = "\x1b[B"
 const up = "\x1b[A"
 const delete = "\x1b[3~"
+const backspace = "\x7f"
 const escape = "\x1b"
 const ctrl_n = "\x0e"
 
@@ -115,6 +116,34 @@ test "Tab and Delete take a channel off the watch list" {
   expect watched_after("\r\r\t{delete}{delete}{delete}boot\r") == ["boot_count"]
 }
 
+test "Backspace takes a channel off too, and the help line follows the focus" {
+  var screen = Screen.of(limits_beacon())
+  searching = "Ctrl-Q quit  ↑↓ choose  Enter watch  Esc clear  Ctrl-N new pass"
+  expect screen.render().text().lines()[23] == searching
+  expect screen.press("\r\r\r\t").text().lines()[23]
+    == "Ctrl-Q quit  ↑↓ choose  Delete remove  Tab search  Ctrl-N new pass"
+  _ = screen.press("{up}{backspace}")
+  expect screen.rows_in("Watching") == ["battery_voltage - V waiting", "boot_count - waiting"]
+  expect screen.press(backspace.repeat(2)).text().lines()[23] == searching
+  expect screen.picker.watched.is_empty() and screen.focus() == "search"
+}
+
+test "a click on a row's second line chooses that row" {
+  var beacon = limits_beacon()
+  unit = "seconds since 1970-01-01 00:00:00 UTC, without leap seconds"
+  beacon.cycle[1].insert(0, Channel { ..plain_channel("onboard_clock"), unit })
+  var screen = Screen.of(beacon)
+  _ = screen.press("\r\r\r\r")
+  screen.hear_all("10,0,3700,130 11,1,1799330000,7")
+  expect screen.render()
+    .text()
+    .lines()[6]
+    .contains("1799330000 seconds since 1970-01-01 00:00:00 UTC, …")
+  _ = screen.press("\x1b[<0;35;7M\x1b[<0;35;7m{delete}")
+  expect screen.rows_in("Watching")
+    == ["battery_voltage 7.400 V 0s", "battery_temp 25.0 °C 0s", "boot_count 7 0s"]
+}
+
 test "typing in the watch list starts a search" {
   expect watched_after("boot\r\ttemp\r") == ["boot_count", "panel_temp"]
 }
@@ -169,6 +198,23 @@ test "a panel that's watched alone can be told from those that aren't" {
   _ = screen.press("eps_solar_panel_minus_y_temperature\r")
   screen.hear_all("1,0,320,336,352,1300,384,400")
   expect screen.rows_in("Watching") == ["…l_minus_y_temperature 81.2500 °C HIGH 0s"]
+}
+
+test "two names that look alike are told apart, though another comes between them" {
+  var screen = Screen.of(named_beacon([
+    "eps_solar_panel_x_temperature",
+    "eps_solar_panel_x_voltage",
+    "eps_solar_panel_y_temperature",
+    "obc_board_temperature",
+    "radio_board_temperature",
+  ]))
+  expect screen.panel_lines("Channels")[2..7] == [
+    "  …anel_x_temperature",
+    "  eps_solar…x_voltage",
+    "  …anel_y_temperature",
+    "  obc_board…mperature",
+    "  radio_boa…mperature",
+  ]
 }
 
 // A name that repeats one letter, but for two marks. It has 60 letters, or up to three fewer.
@@ -353,6 +399,21 @@ test "a long unit leaves every row its name" {
   expect screen.grey_words().join(" ") == screen.rows_in("Watching")[..2].join(" ")
 }
 
+// Returns the screen's lines, with the one channel watched and heard.
+fn lines_with(name: Str, unit: Str) -> List<Text> {
+  channel = Channel { ..plain_channel(name), unit }
+  var screen = Screen.of(Beacon { frame_period_ms: 60_000, cycle: [[channel]] })
+  _ = screen.press("\r")
+  screen.hear_all("1,0,5")
+  screen.render().text().lines().map(line => copy line)
+}
+
+test "control characters in a name and a unit are shown as plain ones, and harm nothing else" {
+  lines = lines_with("a\tb", "m\x1b[2JV")
+  expect lines[3].words().list().join(" ").contains("││a b 5 m?[2JV 0s │")
+  expect lines == lines_with("a b", "m?[2JV")
+}
+
 const wide_file = """
   \{"frame_period_ms": 60000, "cycle": [
     [\{"name": "wide_counter", "unit": "V", "scale": 2147483647, "offset": 0,
@@ -532,6 +593,16 @@ test "the top line counts the frames that weren't used" {
   var screen = Screen.new()
   for line in ["noise", "more noise", frame_line(0, 9, [])] { screen.hear(line) }
   expect screen.render().text().contains("0 good  2 bad  1 don't fit the channel file")
+}
+
+test "the line above the help says if the demodulator was killed, and the values stay" {
+  var screen = Screen.of(limits_beacon())
+  screen.hear_all("10,0,3700,130")
+  screen.station.note_message("usb error")
+  screen.station.note_exit(:killed(9))
+  expect screen.press("volt\r").text().lines()[22]
+    == "The demodulator was killed by signal 9. usb error"
+  expect screen.rows_in("Watching") == ["battery_voltage 7.400 V 0s"]
 }
 
 test "an age is shown in its largest units" {

@@ -185,6 +185,20 @@ def test_no_process_is_left_behind():
         assert not os.path.exists(f"/proc/{file.read().strip()}")
 
 
+def test_a_killed_demodulator_leaves_its_value_and_its_message():
+    channel = {"name": "battery_voltage", "unit": "V", "scale": 2, "offset": 0, "resolution": 0.001}
+    with open("battery.json", "w") as file:
+        json.dump({"frame_period_ms": 60000, "cycle": [[channel]]}, file)
+    with open("last.txt", "w") as file:
+        file.write(frame_line("10,0,3700"))
+
+    viewer = Viewer("cat last.txt; echo usb error >&2; kill -KILL $$", "battery.json")
+    viewer.wait_for("The demodulator was killed by signal 9. usb error")
+    viewer.watch("battery_voltage")
+    viewer.wait_for("7.400 V")
+    viewer.quit()
+
+
 def write_radio_script():
     """It takes a moment to let go of the radio, so SIGKILL mustn't come first."""
     with open("child.sh", "w") as file:
@@ -238,6 +252,7 @@ for test in [
     test_a_new_pass_among_many_alarms,
     test_a_long_message_leaves_the_viewer_idle,
     test_no_process_is_left_behind,
+    test_a_killed_demodulator_leaves_its_value_and_its_message,
     test_every_way_out_stops_the_demodulator,
     test_what_a_demodulator_leaves_behind_gets_sigterm,
 ]:
