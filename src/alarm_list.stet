@@ -17,7 +17,7 @@ type AlarmList { selected: Size, room: Room, table: Table }
 
 // Returns none if there's no panel to show.
 fn AlarmList.new(
-  edit picker: Picker,
+  edit state: State,
   station: Station,
   now: MonotonicTime,
   room: Room,
@@ -26,14 +26,18 @@ fn AlarmList.new(
 
   // A key goes to the panel that was last shown, so one that has just emptied lasts for one more
   // pass.
-  if alarms.listed.is_empty() and picker.selected_alarm is none { return none }
-  selected = follow_selection(edit picker, alarms)
-  var table = Table.new(picker.names, room.columns, AlarmColumn.all.map(column => lists.Column {
-    title: column.title,
-    align: column.align,
-    width: column.width,
-    is_status: column.is_status,
-  }))
+  if alarms.listed.is_empty() and state.selected_alarm is none { return none }
+  selected = follow_selection(edit state, alarms)
+  var table = Table.new(
+    state.picker.names,
+    room.columns,
+    AlarmColumn.all.map(column => lists.Column {
+      title: column.title,
+      align: column.align,
+      width: column.width,
+      is_status: column.is_status,
+    }),
+  )
 
   // The selected row is always in view, so no others than these can be.
   for row in max(selected - room.lines, 0)..min(selected + room.lines, alarms.listed.size) {
@@ -64,46 +68,49 @@ fn AlarmList.least_rows(self, station: Station, now: MonotonicTime) -> Size {
 // Returns the alarm that the operator has just marked as seen, if any.
 fn AlarmList.panel(
   self,
-  edit picker: Picker,
+  edit state: State,
   station: Station,
   now: MonotonicTime,
   columns: Size,
   rows: Size,
 ) -> LimitId? {
-  alarms = station.alarms
   var seen: LimitId? = none
   ui.panel("Alarms", :fixed(columns), :fixed(rows), () => {
     room = room_in(columns, rows)
-    (row, page) = lists.show(
-      "alarms",
-      alarms.listed.size,
-      @selected,
-      room,
-      @table.heading(),
-      index => @lay_out(station.alarm_row(index, now), room.lines).lines,
-    )
+    (row, page) = @draw(station, now, room)
 
     // Each handler that's offered a key takes a pass, and the selection may move on in any of them.
     // So this one comes first.
-    is_marked = ui.is_pressed(:enter)
-    keys_back_to_search(edit picker, station.beacon)
-    if alarms.listed.is_empty() { return }
-    (id, alarm) = alarms.in_row(row)
+    is_enter = ui.is_pressed(:enter)
+    keys_back_to_search(edit state.picker, station.beacon)
+    if station.alarms.listed.is_empty() { return }
 
-    picker.alarms_in_view = @sightings(page, station, now, room)
-    sighting = Sighting { serial: alarm.serial, worst: alarm.worst }
-    is_shown = picker.alarms_in_view.has(sighting) and picker.alarms_on_screen.has(sighting)
-
-    // If the selected alarm went just as Enter came, the next one mustn't be marked in its place.
-    if is_marked and is_shown and picker.selected_alarm == alarm.serial { seen = id }
-
-    // A click moves the selection in one pass, and the focus only after the next.
-    has_just_moved = ui.has_changed("selected row", "{@selected}") or row != @selected
-    is_entered = ui.has_focus("alarms") or (row > 0 and has_just_moved)
-    picker.selected_alarm = if is_entered { alarm.serial } else { none }
+    (id, alarm) = station.alarms.in_row(row)
+    state.sightings.note_laid_out(@sightings(page, station, now, room))
+    if is_enter and state.sightings.enter_marks(alarm, state.selected_alarm) { seen = id }
+    state.selected_alarm = if @is_entered(row) { alarm.serial } else { none }
   })
 
   seen
+}
+
+// Returns the row that's now selected, and what's in view.
+fn AlarmList.draw(self, station: Station, now: MonotonicTime, room: Room) -> (Size, Page) {
+  lists.show(
+    "alarms",
+    station.alarms.listed.size,
+    @selected,
+    room,
+    @table.heading(),
+    row => @lay_out(station.alarm_row(row, now), room.lines).lines,
+  )
+}
+
+// Returns whether the operator is in the list, now that this row is selected. A click moves the
+// selection in one pass, and the focus only after the next.
+fn AlarmList.is_entered(self, row: Size) -> Bool {
+  has_just_moved = ui.has_changed("selected row", "{@selected}") or row != @selected
+  ui.has_focus("alarms") or (row > 0 and has_just_moved)
 }
 
 // Returns the alarms on the page whose worst values are whole.
@@ -120,7 +127,7 @@ fn AlarmList.sightings(
     worst_line = @lay_out(station.alarm_row(row, now), room.lines).worst_line
     if lines.get(worst_line) is some(line) and tui.row_width(line) <= room.columns {
       (_, alarm) = station.alarms.in_row(row)
-      found.push(Sighting { serial: alarm.serial, worst: alarm.worst })
+      found.push(Sighting.of(alarm))
     }
   }
 
@@ -128,10 +135,10 @@ fn AlarmList.sightings(
 }
 
 // Returns the row to select. If the list has emptied under the operator, it moves the focus too.
-fn follow_selection(edit picker: Picker, alarms: Alarms) -> Size {
-  serial = picker.selected_alarm else return 0
+fn follow_selection(edit state: State, alarms: Alarms) -> Size {
+  serial = state.selected_alarm else return 0
   if alarms.row_for(serial) is some(row) { return row }
-  picker.selected_alarm = none
+  state.selected_alarm = none
   ui.focus("search")
   0
 }

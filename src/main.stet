@@ -12,7 +12,6 @@ import unix { Process }
 import extra/term_ui as ui
 import ./beacon { Beacon }
 import ./demodulator { Demodulator, LiveStation, StartError }
-import ./picker { Picker }
 import ./slow_terminal { Backlog, LiveBacklog, SlowTerminal }
 import ./station { Station }
 import ./uptime
@@ -40,11 +39,11 @@ fn run_view(beacon: Beacon) -> ui.Ending
     uses tasks, Clock.monotonic, Process.read_clock, LiveStation, LiveBacklog, ScreenIo.implement,
       ScreenIo.size, ScreenIo.palette, ScreenIo.is_full_screen, ScreenIo.hold, ScreenIo.release,
       ScreenIo.draw, ScreenIo.read, ScreenIo.wait_for_resize, ScreenIo.suspend {
-  var picker = Picker.new(beacon)
+  var state = view.State.new(beacon)
   options = ui.Options { theme: view.theme }
   with ScreenIo = SlowTerminal {} {
-    ui.run(edit picker, options, (edit draft, edit provider) => with ui.View = edit provider {
-      if LiveBacklog.take_caught_up() { draft.note_drawn() }
+    ui.run(edit state, options, (edit draft, edit provider) => with ui.View = edit provider {
+      draft.sightings.begin_pass(LiveBacklog.take_pass_shown())
       match view.show(edit draft, LiveStation.snapshot(), uptime.now()) {
         some(:mark_seen(alarm)) => LiveStation.mark_seen(alarm)
         some(:start_pass) => LiveStation.start_pass()

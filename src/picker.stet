@@ -2,10 +2,6 @@
 import extra/fuzzy
 import ./beacon { Beacon, ChannelId }
 import ./names { Names }
-import ./units { Value }
-
-// An alarm whose row is in view, with this worst value whole.
-pub data Sighting { serial: Int, worst: Value }
 
 pub type Picker {
   // It's frozen because the picker is copied at each key.
@@ -17,11 +13,6 @@ pub type Picker {
   // The highlighted rows of those two lists.
   pub selected_match: Size = 0,
   pub selected_watched: Size = 0,
-  // The serial of the highlighted alarm, while the operator is in the alarm list.
-  pub selected_alarm: Int? = none,
-  // The alarms that the view's last pass laid out, and those on the screen, which may be behind it.
-  pub alarms_in_view: List<Sighting> = [],
-  pub readonly alarms_on_screen: List<Sighting> = [],
 }
 
 pub fn Picker.new(beacon: Beacon) -> Picker {
@@ -73,6 +64,3 @@ pub fn Picker.watch_selected(edit self, beacon: Beacon) {
 pub fn Picker.unwatch_selected(edit self) {
   if @selected_watched < @watched.size { _ = @watched.remove(@selected_watched) }
 }
-
-// Call this before a pass, if the one before it is on the screen.
-pub fn Picker.note_drawn(edit self) { @alarms_on_screen = @alarms_in_view }

@@ -9,9 +9,10 @@ const usual_wait = 100ms
 pub type Backlog {
   unwritten: Text = "",
   unread: List<u8> = [],
-  // The unread keys were pressed at a screen that was behind the view.
-  is_behind: Bool = false,
-  has_caught_up: Bool = false,
+  // True from a stall until the view has had every key that was pressed in it.
+  has_stall_keys: Bool = false,
+  // The view's last pass is what the operator was looking at as they pressed the next key.
+  is_pass_shown: Bool = false,
 }
 
 pub fn Backlog.new() -> Backlog { Backlog {} }
@@ -29,15 +30,17 @@ pub fn Backlog.take_keys(edit self, max_bytes: Size) -> List<u8> {
   replace(edit @unread, rest)
 }
 
-pub fn Backlog.note_stall(edit self) { @is_behind = true }
+pub fn Backlog.note_stall(edit self) { @has_stall_keys = true }
 
-pub fn Backlog.note_drawn(edit self) {
-  if @unread.is_empty() { @is_behind = false }
-  @has_caught_up = not @is_behind
+// The terminal has taken all that was drawn. But any keys that are left from a stall were pressed
+// at the frozen screen, so for them the last pass doesn't count as shown.
+pub fn Backlog.note_output_taken(edit self) {
+  if @unread.is_empty() { @has_stall_keys = false }
+  @is_pass_shown = not @has_stall_keys
 }
 
-// Returns whether the view's last pass is what's on the screen for the keys that come next.
-pub fn Backlog.take_caught_up(edit self) -> Bool { replace(edit @has_caught_up, false) }
+// Call this once before each pass, for Enter's rule in marking.stet.
+pub fn Backlog.take_pass_shown(edit self) -> Bool { replace(edit @is_pass_shown, false) }
 
 pub shared port LiveBacklog = Backlog {
   keep_text,
@@ -45,8 +48,8 @@ pub shared port LiveBacklog = Backlog {
   keep_keys,
   take_keys,
   note_stall,
-  note_drawn,
-  take_caught_up,
+  note_output_taken,
+  take_pass_shown,
 }
 
 pub data SlowTerminal {}
@@ -65,7 +68,7 @@ pub SlowTerminal is ScreenIo {
 
   fn read(self, max_bytes: Size) -> ScreenIo.read {
     // The view only reads once the terminal has taken all that it drew.
-    LiveBacklog.note_drawn()
+    LiveBacklog.note_output_taken()
     loop {
       waiting = LiveBacklog.take_keys(max_bytes)
       if not waiting.is_empty() { return :bytes(waiting) }

@@ -7,8 +7,9 @@ import extra/tui { Run, Style }
 import ./alarms { Alarms, LimitId }
 import ./beacon { Beacon, Channel, ChannelId }
 import ./lists { Line, Page, Room, Table }
+import ./marking { Sighting, Sightings }
 import ./names { as_drawn, letters }
-import ./picker { Picker, Sighting }
+import ./picker { Picker }
 import ./station { AlarmRow, Reading, Station }
 
 const matched_letter = Style { color: :yellow, bold: true }
@@ -41,17 +42,26 @@ table Column | title: Str | align: ui.Align | width: Size    | is_status: Bool {
   state      | ""         | :left           | "overdue".size | true
 }
 
+// What the view keeps from one pass to the next.
+pub type State {
+  pub picker: Picker,
+  // The serial of the highlighted alarm, while the operator is in the alarm list.
+  pub selected_alarm: Int? = none,
+  pub sightings: Sightings = Sightings.new(),
+}
+
+pub fn State.new(beacon: Beacon) -> State { State { picker: Picker.new(beacon) } }
+
 pub type Request = mark_seen(LimitId) | start_pass
 
 // Returns what the operator has just asked of the station, if anything.
-pub fn show(edit picker: Picker, station: Station, now: MonotonicTime) -> Request? {
+pub fn show(edit state: State, station: Station, now: MonotonicTime) -> Request? {
   _ = ui.every("redraw", redraw_interval)
   reception_line(station, now)
   var seen: LimitId? = none
-  picker.alarms_in_view = []
-  ui.with_size((columns, rows) => { seen = panels(edit picker, station, now, columns, rows) })
+  ui.with_size((columns, rows) => { seen = panels(edit state, station, now, columns, rows) })
   demodulator_line(station)
-  help_line(picker, station.alarms)
+  help_line(state.picker, station.alarms)
   if ui.is_pressed(:char('q'), mods: :ctrl) { ui.quit() }
 
   // Ctrl-Z is ignored, since frames that piled up during a suspension would pass for new ones.
@@ -62,7 +72,7 @@ pub fn show(edit picker: Picker, station: Station, now: MonotonicTime) -> Reques
 
 // Returns the alarm that the operator has just marked as seen, if any.
 fn panels(
-  edit picker: Picker,
+  edit state: State,
   station: Station,
   now: MonotonicTime,
   columns: Size,
@@ -71,21 +81,21 @@ fn panels(
   is_side_by_side = columns >= min_side_by_side_columns
   search_columns = if is_side_by_side { columns * 30 / 100 } else { columns }
   watch_columns = if is_side_by_side { columns - search_columns } else { columns }
-  watched = WatchList.new(picker, station, now, room_in(watch_columns, rows).columns)
+  watched = WatchList.new(state.picker, station, now, room_in(watch_columns, rows).columns)
 
   // The alarms can always have two lines, which is enough for a name and a worst value.
   max_alarm_rows = max(if is_side_by_side { rows / 2 } else { rows / 3 }, border + 2)
-  alarms = AlarmList.new(edit picker, station, now, room_in(columns, max_alarm_rows))
+  alarms = AlarmList.new(edit state, station, now, room_in(columns, max_alarm_rows))
   var alarm_rows = min(alarms?.panel_rows(station, now) else 0, rows)
   if is_side_by_side {
     ui.row(height: :fixed(rows - alarm_rows), () => {
-      search_panel(edit picker, station.beacon, search_columns, rows - alarm_rows)
-      watched.panel(edit picker, station, now, watch_columns, rows - alarm_rows)
+      search_panel(edit state.picker, station.beacon, search_columns, rows - alarm_rows)
+      watched.panel(edit state.picker, station, now, watch_columns, rows - alarm_rows)
     })
   } else {
     // On a short screen, the search's matches give way first, then the headings, and then the
     // search's border.
-    spare = rows - watched.least_rows(picker, station, now)
+    spare = rows - watched.least_rows(state.picker, station, now)
     least_alarm_rows = alarms?.least_rows(station, now) else 0
     alarm_rows = min(alarm_rows, max(spare - min_search_rows, least_alarm_rows))
     search_rows = if spare - alarm_rows >= min_search_rows {
@@ -95,11 +105,11 @@ fn panels(
     }
 
     alarm_rows = min(alarm_rows, rows - search_rows)
-    search_panel(edit picker, station.beacon, columns, search_rows)
-    watched.panel(edit picker, station, now, columns, rows - search_rows - alarm_rows)
+    search_panel(edit state.picker, station.beacon, columns, search_rows)
+    watched.panel(edit state.picker, station, now, columns, rows - search_rows - alarm_rows)
   }
 
-  (try alarms).panel(edit picker, station, now, columns, alarm_rows)
+  (try alarms).panel(edit state, station, now, columns, alarm_rows)
 }
 
 // Returns the room for a list in a panel of this size.

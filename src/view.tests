@@ -13,22 +13,22 @@ const backspace = "\x7f"
 const escape = "\x1b"
 const ctrl_n = "\x0e"
 
-type Screen { session: ui.Session, picker: Picker, station: Station, elapsed: Duration = 0s }
+type Screen { session: ui.Session, state: State, station: Station, elapsed: Duration = 0s }
 
 fn Screen.new(size: (Int, Int) = (80, 24)) -> Screen { Screen.of(small_beacon(), size) }
 
 fn Screen.of(beacon: Beacon, size: (Int, Int) = (80, 24)) -> Screen {
   Screen {
     session: ui.Session.new(size, theme),
-    picker: Picker.new(beacon),
+    state: State.new(beacon),
     station: Station.new(beacon),
   }
 }
 
 fn Screen.render(edit self) -> Frame {
   @session.render((edit provider) => with ui.View = edit provider {
-    @picker.note_drawn()
-    match show(edit @picker, @station, at(@elapsed)) {
+    @state.sightings.begin_pass(is_last_pass_shown: true)
+    match show(edit @state, @station, at(@elapsed)) {
       some(:mark_seen(alarm)) => @station.mark_seen(alarm)
       some(:start_pass) => @station.start_pass()
       none => {}
@@ -59,7 +59,7 @@ fn Screen.grey_words(edit self) -> List<Text> { @words_in(grey) }
 fn watched_after(keys: Str) -> List<Text> {
   var screen = Screen.new()
   _ = screen.press(keys)
-  screen.picker.watched.map(id => screen.station.beacon.channel(id).name)
+  screen.state.picker.watched.map(id => screen.station.beacon.channel(id).name)
 }
 
 test "typing narrows the channels, and Escape brings them back" {
@@ -77,7 +77,7 @@ test "Enter watches the best match, once, in the order picked" {
 }
 
 fn Screen.match_names(self) -> List<Text> {
-  @picker.matches.map(id => @station.beacon.channel(id).name)
+  @state.picker.matches.map(id => @station.beacon.channel(id).name)
 }
 
 test "a whole name is the first match, and Enter watches it" {
@@ -125,7 +125,7 @@ test "Backspace takes a channel off too, and the help line follows the focus" {
   _ = screen.press("{up}{backspace}")
   expect screen.rows_in("Watching") == ["battery_voltage - V waiting", "boot_count - waiting"]
   expect screen.press(backspace.repeat(2)).text().lines()[23] == searching
-  expect screen.picker.watched.is_empty() and screen.focus() == "search"
+  expect screen.state.picker.watched.is_empty() and screen.focus() == "search"
 }
 
 test "a click on a row's second line chooses that row" {
@@ -469,10 +469,10 @@ fn Screen.expect_complete_rows(edit self) {
   top = @render().text().lines().first_where(line => line.contains("╭ Watching"))
     else panic("it's there")
   list_columns = tui.display_width(top.cut_text("╭ Watching").1 else "") + " Watching".size - 2
-  expect rows.any(row => row[0] == 97 + @picker.selected_watched)
+  expect rows.any(row => row[0] == 97 + @state.picker.selected_watched)
   for row in rows {
     expect 'a' <= row[0] <= 'l'
-    id = @picker.watched[row[0] - 97]
+    id = @state.picker.watched[row[0] - 97]
     channel = @station.beacon.channel(id)
     reading = @station.reading(id, at(@elapsed)) else panic("it has been heard")
     words = row.words().list()
@@ -586,7 +586,7 @@ test "the search and its focus survive the panels being stacked" {
   _ = screen.press("boot\rte")
   screen.session.resize((50, 24))
   expect screen.press("mp\r").text().contains("Ctrl-Q quit")
-  expect screen.picker.watched.map(id => id.slot) == [2, 1]
+  expect screen.state.picker.watched.map(id => id.slot) == [2, 1]
 }
 
 test "the top line counts the frames that weren't used" {
@@ -621,7 +621,7 @@ test "no keys watch a channel twice, on any size of screen" (
     events = screen.session.active_events()
     screen.session.send_event(events[choice % events.size])
     _ = screen.render()
-    expect Set.of(screen.picker.watched).size == screen.picker.watched.size
+    expect Set.of(screen.state.picker.watched).size == screen.state.picker.watched.size
   }
 }
 
@@ -668,7 +668,7 @@ test "an alarm leaves the focus, the search and its cursor alone" {
   _ = screen.press("bot\x1b[D")
   screen.hear_all("10,0,3300,130")
   _ = screen.press("o")
-  expect screen.picker.query == "boot" and screen.session.focused_name() == "search"
+  expect screen.state.picker.query == "boot" and screen.session.focused_name() == "search"
 }
 
 test "the count has room on the top line, whatever else is there" {
@@ -737,8 +737,8 @@ test "Esc and letters leave the alarms for the search, and Delete does nothing t
   screen.hear_all("0,0,1,130")
   (keys, query) = each((escape, "te"), ("bo", "bo"))
   _ = screen.press("\rte\t\t{delete}{keys}")
-  expect screen.focus() == "search" and screen.picker.query == query
-  expect screen.picker.watched.size == 1 and screen.top_line().contains("1 alarm, 1 new")
+  expect screen.focus() == "search" and screen.state.picker.query == query
+  expect screen.state.picker.watched.size == 1 and screen.top_line().contains("1 alarm, 1 new")
 }
 
 test "marking the last alarm as seen goes back to the search, even from the watch list's side" {
@@ -752,7 +752,7 @@ test "unwatching leaves an alarm listed, and doesn't give it the focus" {
   var screen = Screen.of(limits_beacon())
   screen.hear_all("10,0,3300,130")
   _ = screen.press("volt\r\t\t\r\x1b[Z{delete}")
-  expect screen.picker.watched.is_empty() and screen.focus() == "search"
+  expect screen.state.picker.watched.is_empty() and screen.focus() == "search"
   expect screen.alarm_rows() == ["battery_voltage LOW 6.600 6.600 V 0s seen"]
 }
 
@@ -844,7 +844,7 @@ test "a click enters the alarms and chooses one, and the wheel alone doesn't" {
   screen.hear_all("10,0,3300,171")
   _ = screen.render()
   _ = screen.press("\x1b[<65;5;21M")
-  expect screen.focus() == "search" and screen.picker.selected_alarm is none
+  expect screen.focus() == "search" and screen.state.selected_alarm is none
   _ = screen.press("\x1b[<0;5;21M\x1b[<0;5;21m")
   expect screen.selection().starts_with("battery_temp HIGH")
 }
@@ -853,7 +853,7 @@ test "letters typed right after marking the last alarm go to the search" {
   var screen = Screen.of(limits_beacon())
   screen.hear_all("12,0,3250,130 16,0,3700,130")
   _ = screen.press("\r\t\t\rboo")
-  expect screen.picker.query == "boo" and screen.alarm_rows().is_empty()
+  expect screen.state.picker.query == "boo" and screen.alarm_rows().is_empty()
 }
 
 test "at 60 by 12, the watch list and the alarms each show a row, and Enter ends the alarm" {
@@ -870,7 +870,7 @@ test "at 60 by 12, two wide rows take the search's border, and leave its focus a
   _ = screen.press("\rwde\x1b[D\x1b[D")
   screen.hear_all("10,0,9223372036854775807 15,1")
   expect screen.press("i").text().lines()[1].starts_with("wide ")
-  expect screen.focus() == "search" and screen.picker.query == "wide"
+  expect screen.focus() == "search" and screen.state.picker.query == "wide"
   expect screen.rows_in("Watching") == ["wide_counter HIGH 0s overdue {wide_value} V"]
   expect screen.rows_in("Alarms") == ["wide_counter HIGH 0s new Worst {wide_value} V"]
 }
@@ -1010,7 +1010,7 @@ test "keys that come together with Ctrl-N take effect in their order" {
     ("\t\t{ctrl_n}\r", "alarms", "", 1),
   )
   _ = screen.press("volt\r{keys}")
-  expect screen.focus() == focus and screen.picker.query == query
+  expect screen.focus() == focus and screen.state.picker.query == query
   expect screen.alarm_rows().size == alarms
 }
 
@@ -1048,7 +1048,7 @@ test "Ctrl-N leaves the search, its choice, the watch list and the focus alone" 
   var screen = Screen.of(limits_beacon())
   searching = screen.press("boot\rbat{down}").runs()
   expect screen.press(ctrl_n).runs() == searching and screen.focus() == "search"
-  expect screen.picker.query == "bat" and screen.picker.selected_match == 1
+  expect screen.state.picker.query == "bat" and screen.state.picker.selected_match == 1
   expect screen.top_line().starts_with("Waiting for a frame")
   _ = screen.press("\t{ctrl_n}")
   expect screen.focus() == "watched" and screen.watch_row(0) == "boot_count - waiting"
@@ -1058,9 +1058,9 @@ test "Ctrl-N isn't taken for a step down any list" {
   var screen = Screen.of(long_names_beacon())
   screen.hear(frame_line(0, 0, List.filled(6, 1300)))
   _ = screen.press("\r\r" + each("", "\t{up}", "\t\t"))
-  before = copy screen.picker
+  before = copy screen.state
   _ = screen.press(ctrl_n)
-  expect screen.picker == before and screen.top_line().ends_with(" 0 good  0 bad")
+  expect screen.state == before and screen.top_line().ends_with(" 0 good  0 bad")
 }
 
 test "the help line is whole in 80 columns, wherever the focus is" {
