@@ -4,20 +4,8 @@ import exec
 import streams { LineReader }
 import system
 import tasks
-import ./station { Station }
+import ./station { LiveStation }
 import ./uptime
-
-// The view reads the station that the demodulator's task feeds.
-pub shared port LiveStation = Station {
-  hear,
-  hear_overlong_line,
-  note_message,
-  note_exit,
-  mark_seen,
-  start_pass,
-  take_ring,
-  snapshot,
-}
 
 // This bounds the memory that a stream with no line breaks can take.
 const max_line_bytes = 1 << 20

@@ -2,6 +2,7 @@ import exec { FakeExec, FakeStreams, Script, ScriptStep, Scripts }
 import sim
 import unix { FakeProcess }
 import ./samples { frame_line, plain_beacon }
+import ./station { Station }
 
 with Exec, Scripts = FakeExec.new(), Net = FakeStreams.new(), Process = FakeProcess.new()
 

@@ -11,9 +11,9 @@ import terminal
 import unix { Process }
 import extra/term_ui as ui
 import ./beacon { Beacon }
-import ./demodulator { Demodulator, LiveStation, StartError }
+import ./demodulator { Demodulator, StartError }
 import ./slow_terminal { Backlog, LiveBacklog, SlowTerminal }
-import ./station { Station }
+import ./station { LiveStation, Station }
 import ./uptime
 import ./view
 
@@ -43,12 +43,7 @@ fn run_view(beacon: Beacon) -> ui.Ending
   options = ui.Options { theme: view.theme }
   with ScreenIo = SlowTerminal {} {
     ui.run(edit state, options, (edit draft, edit provider) => with ui.View = edit provider {
-      draft.sightings.begin_pass(LiveBacklog.take_pass_shown())
-      match view.show(edit draft, LiveStation.snapshot(), uptime.now()) {
-        some(:mark_seen(alarm)) => LiveStation.mark_seen(alarm)
-        some(:start_pass) => LiveStation.start_pass()
-        none => {}
-      }
+      view.run_pass(edit draft, LiveBacklog.take_pass_shown(), uptime.now())
 
       // A draw waits its turn, so the bell can't land inside an escape sequence.
       if LiveStation.take_ring() { _ = ScreenIo.draw(bell) }

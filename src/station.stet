@@ -64,6 +64,18 @@ pub type Station {
     }
   }
 
+// The view reads the station that the demodulator's task feeds.
+pub shared port LiveStation = Station {
+  hear,
+  hear_overlong_line,
+  note_message,
+  note_exit,
+  mark_seen,
+  start_pass,
+  take_ring,
+  snapshot,
+}
+
 // What's displayed for one channel. `outside` is the limit that its value is outside, if any.
 pub data Reading { value: Value, age: Duration, is_overdue: Bool, outside: Side? = none }
 

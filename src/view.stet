@@ -10,7 +10,7 @@ import ./lists { Line, Page, Room, Table }
 import ./marking { Sighting, Sightings }
 import ./names { as_drawn, letters }
 import ./picker { Picker }
-import ./station { AlarmRow, Reading, Station }
+import ./station { AlarmRow, LiveStation, Reading, Station }
 
 const matched_letter = Style { color: :yellow, bold: true }
 const hint = Style { dim: true }
@@ -44,18 +44,28 @@ table Column | title: Str | align: ui.Align | width: Size    | is_status: Bool {
 
 // What the view keeps from one pass to the next.
 pub type State {
-  pub picker: Picker,
+  picker: Picker,
   // The serial of the highlighted alarm, while the operator is in the alarm list.
-  pub selected_alarm: Int? = none,
-  pub sightings: Sightings = Sightings.new(),
+  selected_alarm: Int? = none,
+  sightings: Sightings = Sightings.new(),
 }
 
 pub fn State.new(beacon: Beacon) -> State { State { picker: Picker.new(beacon) } }
 
-pub type Request = mark_seen(LimitId) | start_pass
+// Lays out the screen once, and does what the operator has just asked of the station.
+pub fn run_pass(edit state: State, is_last_pass_shown: Bool, now: MonotonicTime) {
+  state.sightings.begin_pass(is_last_pass_shown)
+  match show(edit state, LiveStation.snapshot(), now) {
+    some(:mark_seen(alarm)) => LiveStation.mark_seen(alarm)
+    some(:start_pass) => LiveStation.start_pass()
+    none => {}
+  }
+}
+
+type Request = mark_seen(LimitId) | start_pass
 
 // Returns what the operator has just asked of the station, if anything.
-pub fn show(edit state: State, station: Station, now: MonotonicTime) -> Request? {
+fn show(edit state: State, station: Station, now: MonotonicTime) -> Request? {
   _ = ui.every("redraw", redraw_interval)
   reception_line(station, now)
   var seen: LimitId? = none

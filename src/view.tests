@@ -25,15 +25,16 @@ fn Screen.of(beacon: Beacon, size: (Int, Int) = (80, 24)) -> Screen {
   }
 }
 
+// A Session never stalls, so each pass is on the screen before the next.
 fn Screen.render(edit self) -> Frame {
-  @session.render((edit provider) => with ui.View = edit provider {
-    @state.sightings.begin_pass(is_last_pass_shown: true)
-    match show(edit @state, @station, at(@elapsed)) {
-      some(:mark_seen(alarm)) => @station.mark_seen(alarm)
-      some(:start_pass) => @station.start_pass()
-      none => {}
-    }
-  })
+  with LiveStation = copy @station {
+    frame = @session.render((edit provider) => with ui.View = edit provider {
+      run_pass(edit @state, is_last_pass_shown: true, at(@elapsed))
+    })
+
+    @station = LiveStation.snapshot()
+    frame
+  }
 }
 
 fn Screen.press(edit self, keys: Str) -> Frame {
