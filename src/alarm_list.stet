@@ -1,15 +1,15 @@
 // The panel that lists the alarms.
 part of view
 
-// The columns after the name, with the least width of each.
-table AlarmColumn | title: Str | align: ui.Align | width: Size   | is_status: Bool {
-  limit           | ""         | :left           | "HIGH".size   | true
-  worst           | "Worst"    | :right          | "Worst".size  | false
-  present         | "Now"      | :right          | "Now".size    | false
-  unit            | ""         | :left           | 0             | false
-  overdue         | ""         | :left           | 0             | false
-  age             | "Since"    | :right          | "59m59s".size | true
-  state           | ""         | :left           | "seen".size   | true
+// The parts of an alarm's row, after its name.
+table AlarmField | column: Column {
+  limit          | Column { width: "HIGH".size, is_status: true }
+  worst          | Column { title: "Worst", align: :right, width: "Worst".size }
+  present        | Column { title: "Now", align: :right, width: "Now".size }
+  unit           | Column {}
+  overdue        | Column {}
+  age            | Column { title: "Since", align: :right, width: "59m59s".size, is_status: true }
+  state          | Column { width: "seen".size, is_status: true }
 }
 
 // The list as it's laid out for one pass, in the most room that it may take.
@@ -28,16 +28,7 @@ fn AlarmList.new(
   // pass.
   if alarms.listed.is_empty() and state.selected_alarm is none { return none }
   selected = follow_selection(edit state, alarms)
-  var table = Table.new(
-    state.picker.names,
-    room.columns,
-    AlarmColumn.all.map(column => lists.Column {
-      title: column.title,
-      align: column.align,
-      width: column.width,
-      is_status: column.is_status,
-    }),
-  )
+  var table = Table.new(state.picker.names, room.columns, AlarmField.all.map(field => field.column))
 
   // The selected row is always in view, so no others than these can be.
   for row in max(selected - room.lines, 0)..min(selected + room.lines, alarms.listed.size) {
@@ -164,12 +155,10 @@ fn AlarmList.lay_out(self, row: AlarmRow, max_lines: Size) -> AlarmLines {
   AlarmLines { lines, worst_line: name_lines + @table.spread_words(worst).size - 1 }
 }
 
-fn alarm_cells(row: AlarmRow) -> List<Run> {
-  AlarmColumn.all.map(column => alarm_cell(column, row))
-}
+fn alarm_cells(row: AlarmRow) -> List<Run> { AlarmField.all.map(field => alarm_cell(field, row)) }
 
-fn alarm_cell(column: AlarmColumn, row: AlarmRow) -> Run {
-  match column {
+fn alarm_cell(field: AlarmField, row: AlarmRow) -> Run {
+  match field {
     :limit => Run { text: row.side.word }
     :worst => Run { text: row.worst.text() }
     :present => Run { text: row.present.value.text(), style: present_style(row) }

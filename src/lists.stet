@@ -17,8 +17,15 @@ const indent = 2
 // The room that a list has for its heading and its rows.
 pub data Room { columns: Size, lines: Size }
 
-// One of the columns after the name. A status stays beside the name when a row is spread.
-pub data Column { title: Text, align: ui.Align, width: Size, is_status: Bool }
+// One of the columns after the name.
+pub data Column {
+  title: Text = "",
+  align: ui.Align = :left,
+  // A table starts from this width, and widens the column for its rows.
+  width: Size = 0,
+  // A status stays beside the name when a row is spread.
+  is_status: Bool = false,
+}
 
 // The columns of a list that's `width` wide.
 pub type Table {
@@ -184,6 +191,9 @@ pub fn show(
 
   // The widget scrolls by lines. It's only told once, since asking in each pass holds up the
   // layout.
+  //
+  // term_ui's docs only promise `scroll_to` for a `scroll_list`. It works on a `list` too, but
+  // check the tests of lists that scroll after an upgrade.
   wanted = (page.first, page.end())
   if ui.has_changed("{name} in view", "{in_view} {wanted}") and in_view != wanted {
     ui.scroll_to(name, page.first)

@@ -6,7 +6,7 @@ import extra/term_ui as ui
 import extra/tui { Run, Style }
 import ./alarms { Alarms, LimitId }
 import ./beacon { Beacon, Channel, ChannelId }
-import ./lists { Line, Page, Room, Table }
+import ./lists { Column, Line, Page, Room, Table }
 import ./marking { Sighting, Sightings }
 import ./names { as_drawn, letters }
 import ./picker { Picker }
@@ -33,13 +33,13 @@ const border = 2
 // With fewer rows than this, the search has only its input.
 const min_search_rows = border + 1
 
-// The watch list's columns after the name, with the least width of each.
-table Column | title: Str | align: ui.Align | width: Size    | is_status: Bool {
-  value      | "Value"    | :right          | "Value".size   | false
-  unit       | ""         | :left           | 0              | false
-  limit      | ""         | :left           | "HIGH".size    | true
-  age        | "Age"      | :right          | "59m59s".size  | true
-  state      | ""         | :left           | "overdue".size | true
+// The parts of a watched row, after its name.
+table WatchField | column: Column {
+  value          | Column { title: "Value", align: :right, width: "Value".size }
+  unit           | Column {}
+  limit          | Column { width: "HIGH".size, is_status: true }
+  age            | Column { title: "Age", align: :right, width: "59m59s".size, is_status: true }
+  state          | Column { width: "overdue".size, is_status: true }
 }
 
 // What the view keeps from one pass to the next.
@@ -230,25 +230,19 @@ fn highlighted(name: Str, query: Str) -> List<Run> {
 }
 
 // The watch list as it's laid out for one pass.
-type WatchList { columns: List<Column>, table: Table }
+type WatchList { fields: List<WatchField>, table: Table }
 
 fn WatchList.new(picker: Picker, station: Station, now: MonotonicTime, width: Size) -> WatchList {
   // The column for LOW and HIGH takes no room unless it could be needed.
   has_limits = picker.watched.any(id => station.beacon.channel(id).has_limits())
-  columns = Column.all.filter(column => column != :limit or has_limits)
-  var table = Table.new(picker.names, width, columns.map(column => lists.Column {
-    title: column.title,
-    align: column.align,
-    width: column.width,
-    is_status: column.is_status,
-  }))
-
+  fields = WatchField.all.filter(field => field != :limit or has_limits)
+  var table = Table.new(picker.names, width, fields.map(field => field.column))
   for id in picker.watched {
     (channel, reading) = (station.beacon.channel(id), station.reading(id, now))
-    table.make_room(channel.name, columns.map(column => watch_cell(column, channel, reading)))
+    table.make_room(channel.name, fields.map(field => watch_cell(field, channel, reading)))
   }
 
-  WatchList { columns, table }
+  WatchList { fields, table }
 }
 
 // Returns the rows that the panel needs for its border and the selected row.
@@ -312,7 +306,7 @@ fn keys_back_to_search(edit picker: Picker, beacon: Beacon) {
 
 fn WatchList.lines(self, channel: Channel, reading: Reading?, max_lines: Size) -> List<Line> {
   name = letters(channel.name, watch_style(reading))
-  cells = @columns.map(column => watch_cell(column, channel, reading))
+  cells = @fields.map(field => watch_cell(field, channel, reading))
   if @table.one_line(name, cells) is some(line) { return [line] }
   value = watch_cell(:value, channel, reading)
   unit = @table.unit_after([value], watch_cell(:unit, channel, reading))
@@ -320,8 +314,8 @@ fn WatchList.lines(self, channel: Channel, reading: Reading?, max_lines: Size) -
 }
 
 // An overdue row also says so in words, for a terminal with no colors.
-fn watch_cell(column: Column, channel: Channel, reading: Reading?) -> Run {
-  text: Text = match column {
+fn watch_cell(field: WatchField, channel: Channel, reading: Reading?) -> Run {
+  text: Text = match field {
     :value => if reading is some(heard) { heard.value.text() } else { "-" }
     :unit => as_drawn(channel.unit)
     :limit => if reading?.outside is some(side) { side.word } else { "" }
