@@ -62,12 +62,11 @@ fn AlarmList.panel(
   edit state: State,
   station: Station,
   now: MonotonicTime,
-  columns: Size,
-  rows: Size,
+  area: Area,
 ) -> LimitId? {
   var seen: LimitId? = none
-  ui.panel("Alarms", :fixed(columns), :fixed(rows), () => {
-    room = room_in(columns, rows)
+  ui.panel("Alarms", :fixed(area.columns), :fixed(area.rows), () => {
+    room = area.list_room()
     (row, page) = @draw(station, now, room)
 
     // Each handler that's offered a key takes a pass, and the selection may move on in any of them.

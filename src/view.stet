@@ -6,6 +6,7 @@ import extra/term_ui as ui
 import extra/tui { Run, Style }
 import ./alarms { Alarms, LimitId }
 import ./beacon { Beacon, Channel, ChannelId }
+import ./layout { Area, border }
 import ./lists { Column, Line, Page, Room, Table }
 import ./marking { Sighting, Sightings }
 import ./names { as_drawn, letters }
@@ -23,15 +24,6 @@ pub const theme = ui.Theme { inactive_selection: Style {} }
 
 // New frames, ages and greying all appear within this time.
 const redraw_interval = 100ms
-
-// On a narrower screen, the panels are stacked.
-const min_side_by_side_columns = 80
-
-// A panel's border takes two rows and two columns, and its list's scrollbar takes one more column.
-const border = 2
-
-// With fewer rows than this, the search has only its input.
-const min_search_rows = border + 1
 
 // The parts of a watched row, after its name.
 table WatchField | column: Column {
@@ -69,7 +61,10 @@ fn show(edit state: State, station: Station, now: MonotonicTime) -> Request? {
   _ = ui.every("redraw", redraw_interval)
   reception_line(station, now)
   var seen: LimitId? = none
-  ui.with_size((columns, rows) => { seen = panels(edit state, station, now, columns, rows) })
+  ui.with_size((columns, rows) => {
+    seen = panels(edit state, station, now, Area { columns, rows })
+  })
+
   demodulator_line(station)
   help_line(state.picker, station.alarms)
   if ui.is_pressed(:char('q'), mods: :ctrl) { ui.quit() }
@@ -81,62 +76,42 @@ fn show(edit state: State, station: Station, now: MonotonicTime) -> Request? {
 }
 
 // Returns the alarm that the operator has just marked as seen, if any.
-fn panels(
-  edit state: State,
-  station: Station,
-  now: MonotonicTime,
-  columns: Size,
-  rows: Size,
-) -> LimitId? {
-  is_side_by_side = columns >= min_side_by_side_columns
-  search_columns = if is_side_by_side { columns * 30 / 100 } else { columns }
-  watch_columns = if is_side_by_side { columns - search_columns } else { columns }
-  watched = WatchList.new(state.picker, station, now, room_in(watch_columns, rows).columns)
-
-  // The alarms can always have two lines, which is enough for a name and a worst value.
-  max_alarm_rows = max(if is_side_by_side { rows / 2 } else { rows / 3 }, border + 2)
-  alarms = AlarmList.new(edit state, station, now, room_in(columns, max_alarm_rows))
-  var alarm_rows = min(alarms?.panel_rows(station, now) else 0, rows)
-  if is_side_by_side {
-    ui.row(height: :fixed(rows - alarm_rows), () => {
-      search_panel(edit state.picker, station.beacon, search_columns, rows - alarm_rows)
-      watched.panel(edit state.picker, station, now, watch_columns, rows - alarm_rows)
-    })
+fn panels(edit state: State, station: Station, now: MonotonicTime, screen: Area) -> LimitId? {
+  watched = WatchList.new(state.picker, station, now, layout.largest_watch_area(screen).list_room())
+  alarms = AlarmList.new(edit state, station, now, layout.largest_alarm_area(screen).list_room())
+  wanted_alarm_rows = alarms?.panel_rows(station, now) else 0
+  areas = if layout.is_side_by_side(screen) {
+    layout.side_by_side(screen, wanted_alarm_rows)
   } else {
-    // On a short screen, the search's matches give way first, then the headings, and then the
-    // search's border.
-    spare = rows - watched.least_rows(state.picker, station, now)
     least_alarm_rows = alarms?.least_rows(station, now) else 0
-    alarm_rows = min(alarm_rows, max(spare - min_search_rows, least_alarm_rows))
-    search_rows = if spare - alarm_rows >= min_search_rows {
-      min(max(rows * 40 / 100, min_search_rows), spare - alarm_rows)
-    } else {
-      min(rows, 1)
-    }
-
-    alarm_rows = min(alarm_rows, rows - search_rows)
-    search_panel(edit state.picker, station.beacon, columns, search_rows)
-    watched.panel(edit state.picker, station, now, columns, rows - search_rows - alarm_rows)
+    least_watch_rows = watched.least_rows(state.picker, station, now)
+    layout.stacked(screen, wanted_alarm_rows, least_alarm_rows, least_watch_rows)
   }
 
-  (try alarms).panel(edit state, station, now, columns, alarm_rows)
+  in_row_if(layout.is_side_by_side(screen), areas.search.rows, () => {
+    search_panel(edit state.picker, station.beacon, areas.search)
+    watched.panel(edit state.picker, station, now, areas.watch)
+  })
+
+  (try alarms).panel(edit state, station, now, areas.alarms)
 }
 
-// Returns the room for a list in a panel of this size.
-fn room_in(columns: Size, rows: Size) -> Room {
-  Room { columns: max(columns - border - 1, 0), lines: max(rows - border, 0) }
+fn in_row_if(is_row: Bool, rows: Size, children: fn()) {
+  if is_row { ui.row(height: :fixed(rows), children) } else { children() }
 }
 
-fn search_panel(edit picker: Picker, beacon: Beacon, columns: Size, rows: Size) {
+fn search_panel(edit picker: Picker, beacon: Beacon, area: Area) {
   // The component keeps the focus and the cursor as the border comes and goes.
-  if rows >= min_search_rows {
-    ui.panel("Channels", :fixed(columns), :fixed(rows), () => {
-      ui.component("picker", () => channel_search(edit picker, beacon, room_in(columns, rows)))
-    })
+  search_frame(area, () => {
+    ui.component("picker", () => channel_search(edit picker, beacon, area.list_room()))
+  })
+}
+
+fn search_frame(area: Area, children: fn()) {
+  if area.rows >= layout.min_search_rows {
+    ui.panel("Channels", :fixed(area.columns), :fixed(area.rows), children)
   } else {
-    ui.column(:fixed(columns), :fixed(rows), () => {
-      ui.component("picker", () => channel_search(edit picker, beacon, room_in(columns, rows)))
-    })
+    ui.column(:fixed(area.columns), :fixed(area.rows), children)
   }
 }
 
@@ -232,11 +207,11 @@ fn highlighted(name: Str, query: Str) -> List<Run> {
 // The watch list as it's laid out for one pass.
 type WatchList { fields: List<WatchField>, table: Table }
 
-fn WatchList.new(picker: Picker, station: Station, now: MonotonicTime, width: Size) -> WatchList {
+fn WatchList.new(picker: Picker, station: Station, now: MonotonicTime, room: Room) -> WatchList {
   // The column for LOW and HIGH takes no room unless it could be needed.
   has_limits = picker.watched.any(id => station.beacon.channel(id).has_limits())
   fields = WatchField.all.filter(field => field != :limit or has_limits)
-  var table = Table.new(picker.names, width, fields.map(field => field.column))
+  var table = Table.new(picker.names, room.columns, fields.map(field => field.column))
   for id in picker.watched {
     (channel, reading) = (station.beacon.channel(id), station.reading(id, now))
     table.make_room(channel.name, fields.map(field => watch_cell(field, channel, reading)))
@@ -251,20 +226,13 @@ fn WatchList.least_rows(self, picker: Picker, station: Station, now: MonotonicTi
   border + @lines(station.beacon.channel(id), station.reading(id, now), max_lines: 1).size
 }
 
-fn WatchList.panel(
-  self,
-  edit picker: Picker,
-  station: Station,
-  now: MonotonicTime,
-  columns: Size,
-  rows: Size,
-) {
-  ui.panel("Watching", :fixed(columns), :fixed(rows), () => {
+fn WatchList.panel(self, edit picker: Picker, station: Station, now: MonotonicTime, area: Area) {
+  ui.panel("Watching", :fixed(area.columns), :fixed(area.rows), () => {
     if picker.watched.is_empty() {
       return ui.text("Type part of a channel's name, and press Enter to watch it.", style: hint)
     }
 
-    room = room_in(columns, rows)
+    room = area.list_room()
     (picker.selected_watched, _) = lists.show(
       "watched",
       picker.watched.size,
