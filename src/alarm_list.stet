@@ -171,11 +171,3 @@ fn alarm_cell(field: AlarmField, row: AlarmRow) -> Run {
 fn present_style(row: AlarmRow) -> Style {
   if row.present.is_overdue { grey } else { Style {} }
 }
-
-fn alarm_count(alarms: Alarms) {
-  if alarms.listed.is_empty() { return }
-  new_count = alarms.new_count()
-  style = if new_count > 0 { warning } else { Style {} }
-  noun = if alarms.listed.size == 1 { "alarm" } else { "alarms" }
-  ui.label("{alarms.listed.size} {noun}, {new_count} new", style)
-}
