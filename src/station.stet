@@ -116,8 +116,14 @@ spec fn Station.is_new(self, frame: Frame, now: MonotonicTime) -> Bool {
     or (now - last.time).micros() >= (4 * @beacon.cycle.size + 1) * @beacon.frame_period_ms * 500
 }
 
+// The frame has a reading outside its limits, and has already been heard with the number that it
+// would get now. Other frames aren't remembered, since checking one again changes nothing.
+spec fn Station.is_repeat(self, frame: Frame, now: MonotonicTime) -> Bool {
+  @alarming_frames.has(@telemetry.number_for(frame, now), frame)
+}
+
 // The value that a frame carries for a channel of its slot.
-fn Station.carried(self, frame: Frame, id: ChannelId) -> Value {
+spec fn Station.carried(self, frame: Frame, id: ChannelId) -> Value {
   @beacon.channel(id).value(frame.readings[id.position])
 }
 
@@ -182,7 +188,7 @@ pub fn Station.hear(edit self, line: [u8], now: MonotonicTime) {
   // No reading outside a limit is lost, however late its frame is, unless that's a repeat.
   claim every frame: Frame, id: LimitId {
     if @is_good(line, frame) and @breaks(frame, id) {
-      (old @alarming_frames).has((old @telemetry).number_for(frame, now), frame)
+      (old self).is_repeat(frame, now)
         or (@alarms.listed.get(id) is some(alarm)
           and is_as_bad(id.side, alarm.worst, @carried(frame, id.channel)))
     }
@@ -192,8 +198,7 @@ pub fn Station.hear(edit self, line: [u8], now: MonotonicTime) {
   // value is showing. That alarm is new, and starts from this frame's value.
   claim every frame: Frame, id: LimitId {
     if @is_good(line, frame) and not (old @alarms).listed.has(id) {
-      spec is_repeat = (old @alarming_frames).has((old @telemetry).number_for(frame, now), frame)
-      if @breaks(frame, id) and not is_repeat {
+      if @breaks(frame, id) and not (old self).is_repeat(frame, now) {
         @alarms.listed.get(id) is some(alarm)
           and not alarm.is_seen
           and alarm.worst == @carried(frame, id.channel)
@@ -215,7 +220,7 @@ pub fn Station.hear(edit self, line: [u8], now: MonotonicTime) {
   // A frame that isn't a repeat ends a seen alarm exactly if it leaves its value within the limit.
   claim every frame: Frame, id: LimitId {
     if @is_good(line, frame)
-        and not (old @alarming_frames).has((old @telemetry).number_for(frame, now), frame)
+        and not (old self).is_repeat(frame, now)
         and (old @alarms).listed.get(id) is some(before)
         and before.is_seen {
       (@alarms.listed.get(id)?.is_seen == true)
@@ -246,6 +251,9 @@ pub fn Station.hear(edit self, line: [u8], now: MonotonicTime) {
   }
 
   @counts.good += 1
+
+  // `receive` works out the same number, but doesn't return it. This has to come first, since a
+  // number goes by the latest frame and the slot's sample, and `receive` may replace both.
   number = @telemetry.number_for(frame, now)
   @telemetry.receive(frame, now)
   @check_limits(number, frame, now)
@@ -255,12 +263,14 @@ pub fn Station.hear(edit self, line: [u8], now: MonotonicTime) {
 fn Station.check_limits(edit self, number: Int, frame: Frame, now: MonotonicTime) {
   proved require frame.slot < @beacon.cycle.size and @telemetry.samples[frame.slot] is not none
   proved require frame.readings.size == @beacon.cycle[frame.slot].size
-  spec is_repeat = (old @alarming_frames).has(number, frame)
+
+  // The code only looks for a repeat if the frame has a reading outside its limits.
+  spec is_skipped = (old @alarming_frames).has(number, frame)
     and (old @beacon).is_alarming(frame.slot, frame.readings)
 
-  // Unless it's a repeat, it's checked against each limit of its slot, and no other alarm changes.
+  // Unless it's skipped, it's checked against each limit of its slot, and no other alarm changes.
   claim every id: LimitId {
-    if not is_repeat
+    if not is_skipped
         and id.is_in(frame.slot, 0, frame.readings.size)
         and @telemetry.samples[frame.slot] is some(held) {
       spec channel = @beacon.channel(id.channel)
