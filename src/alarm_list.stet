@@ -127,7 +127,7 @@ fn AlarmList.sightings(
 // Returns the row to select. If the list has emptied under the operator, it moves the focus too.
 fn follow_selection(edit state: State, alarms: Alarms) -> Size {
   serial = state.selected_alarm else return 0
-  if alarms.row_for(serial) is some(row) { return row }
+  if not alarms.has_emptied_since(serial) { return alarms.row_for(serial) }
   state.selected_alarm = none
   ui.focus("search")
   0

@@ -17,8 +17,9 @@ pub type Alarms {
   // The oldest comes first.
   pub readonly listed: Map<LimitId, Alarm> = Map(),
   pub readonly raised_count: Int = 0,
-  // The list has been empty since any alarm with a lower serial than this was on it.
-  first_serial: Int = 0,
+  // What `raised_count` was the last time that a frame found the list empty. It's only for
+  // `has_emptied_since`.
+  raised_when_empty: Int = 0,
 }
 
 pub fn Alarms.new() -> Alarms {
@@ -54,9 +55,9 @@ pub spec fn is_as_bad(side: Side, worst: Value, value: Value) -> Bool {
   if side is :low { worst.digits <= value.digits } else { worst.digits >= value.digits }
 }
 
-// The limit is one of a channel in this slot, at position `first` or later.
-pub spec fn LimitId.is_in(self, slot: Size, first: Int, channel_count: Int) -> Bool {
-  @channel.slot == slot and first <= @channel.position < channel_count
+// The limit belongs to one of this slot's channels.
+pub spec fn LimitId.is_in(self, slot: Size, channel_count: Int) -> Bool {
+  @channel.slot == slot and @channel.position < channel_count
 }
 
 // Checks a frame's readings against the limits of its slot's channels. `present` has the readings
@@ -71,7 +72,7 @@ pub fn Alarms.check_frame(
 ) {
   require readings.size == channels.size, present.size == channels.size
   claim every id: LimitId {
-    if id.is_in(slot, 0, channels.size) {
+    if id.is_in(slot, channels.size) {
       spec at = id.channel.position
       follows_rules(
         (old @listed).get(id),
@@ -87,12 +88,14 @@ pub fn Alarms.check_frame(
     }
   }
 
-  if @listed.is_empty() { @first_serial = @raised_count }
+  // Only a frame can refill the list, so this is the last chance to see that it was empty. A frame
+  // that ends the only alarm and raises another doesn't count as emptying it.
+  if @listed.is_empty() { @raised_when_empty = @raised_count }
 
   // The newest alarm is shown first, so this leaves a frame's alarms in the channel file's order.
   for position, channel in reverse channels {
     invariant every id: LimitId {
-      if id.is_in(slot, position, channels.size) {
+      if id.is_in(slot, channels.size) and id.channel.position >= position {
         spec at = id.channel.position
         follows_rules(
           (old @listed).get(id),
@@ -178,10 +181,17 @@ pub fn Alarms.in_row(self, row: Size) -> (LimitId, Alarm) {
   (@listed.key_at(position), @listed.value_at(position))
 }
 
+// Returns whether the list has been empty since the alarm with this serial was on it. The view has
+// to ask, because the list may empty and refill between two redraws.
+pub fn Alarms.has_emptied_since(self, serial: Int) -> Bool {
+  @listed.is_empty() or serial < @raised_when_empty
+}
+
 // Returns the row of the alarm with this serial. If that has gone, it's the row that was below it,
-// or else the last. It's none if the list has been empty since.
-pub fn Alarms.row_for(self, serial: Int) -> Size? {
-  if @listed.is_empty() or serial < @first_serial { return none }
+// or else the last.
+pub fn Alarms.row_for(self, serial: Int) -> Size {
+  require not @listed.is_empty()
+
   min(@listed.count((_, alarm) => alarm.serial > serial), @listed.size - 1)
 }
 

@@ -129,7 +129,7 @@ spec fn Station.carried(self, frame: Frame, id: ChannelId) -> Value {
 
 // The frame has a reading for this limit's channel, which is outside the limit.
 spec fn Station.breaks(self, frame: Frame, id: LimitId) -> Bool {
-  id.is_in(frame.slot, 0, frame.readings.size)
+  id.is_in(frame.slot, frame.readings.size)
     and @beacon.channel(id.channel).is_outside(id.side, @carried(frame, id.channel))
 }
 
@@ -224,7 +224,7 @@ pub fn Station.hear(edit self, line: [u8], now: MonotonicTime) {
         and (old @alarms).listed.get(id) is some(before)
         and before.is_seen {
       (@alarms.listed.get(id)?.is_seen == true)
-        == (not id.is_in(frame.slot, 0, frame.readings.size) or @is_still_outside(id))
+        == (not id.is_in(frame.slot, frame.readings.size) or @is_still_outside(id))
     }
   }
 
@@ -271,7 +271,7 @@ fn Station.check_limits(edit self, number: Int, frame: Frame, now: MonotonicTime
   // Unless it's skipped, it's checked against each limit of its slot, and no other alarm changes.
   claim every id: LimitId {
     if not is_skipped
-        and id.is_in(frame.slot, 0, frame.readings.size)
+        and id.is_in(frame.slot, frame.readings.size)
         and @telemetry.samples[frame.slot] is some(held) {
       spec channel = @beacon.channel(id.channel)
       follows_rules(
