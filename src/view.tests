@@ -44,12 +44,6 @@ fn Screen.press(edit self, keys: Str) -> Frame {
 
 fn Screen.hear(edit self, line: Str) { @station.hear(line, at(@elapsed)) }
 
-// Returns the words in one row of the watch list.
-fn Screen.watch_row(edit self, row: Size) -> Text {
-  panel = @render().text().lines()[3 + row].cut_text("││").1 else panic("there are two panels")
-  panel.replace("│", "").words().list().join(" ")
-}
-
 fn Screen.words_in(edit self, style: Style) -> List<Text> {
   runs = @render().runs().flat_map(row => row.filter(run => run.style.color == style.color))
   runs.flat_map(run => run.text.words().map(word => copy word))
@@ -90,8 +84,7 @@ test "a whole name is the first match, and Enter watches it" {
   _ = screen.press(each("Battery 2 Cell 2", " Battery 2 Cell 2  "))
   expect screen.match_names() == ["Battery 2 Cell 2", "Battery 1 Cell 2", "Battery 2 Cell 1"]
   _ = screen.press("\rbattery 2 cell 1\r")
-  expect screen.watch_row(0) == "Battery 2 Cell 2 22 0s"
-  expect screen.watch_row(1) == "Battery 2 Cell 1 21 0s"
+  expect screen.rows_in("Watching") == ["Battery 2 Cell 2 22 0s", "Battery 2 Cell 1 21 0s"]
 }
 
 test "a whole name comes before one that differs by case" {
@@ -100,7 +93,7 @@ test "a whole name comes before one that differs by case" {
   _ = screen.press("t1")
   expect screen.match_names() == ["t1", "T1"]
   _ = screen.press("\r")
-  expect screen.watch_row(0) == "t1 2 0s"
+  expect screen.rows_in("Watching") == ["t1 2 0s"]
 }
 
 test "the arrows choose another match, and typing goes back to the best" {
@@ -160,8 +153,8 @@ test "long names can be told apart in the search and in the watch list" {
   lines = screen.press("\r".repeat(6)).text().lines()
   for row, ending in long_name_endings {
     expect lines[4 + row].starts_with("│✓ eps_solar…") and lines[4 + row].contains("{ending} ││")
-    expect screen.watch_row(row).starts_with("eps_solar")
-    expect screen.watch_row(row).ends_with("{ending} 81.2500 °C HIGH 0s")
+    expect screen.rows_in("Watching")[row].starts_with("eps_solar")
+    expect screen.rows_in("Watching")[row].ends_with("{ending} 81.2500 °C HIGH 0s")
   }
 }
 
@@ -296,8 +289,7 @@ test "a watched channel shows its value, its unit and its age" {
   screen.hear(frame_line(65_535, 0, [3712, 2000]))
   screen.elapsed = 2s
   expect screen.press("volt\rtemp\r").text().contains("Frame 65535, 2s ago")
-  expect screen.watch_row(0) == "battery_voltage 7.424 V 2s"
-  expect screen.watch_row(1) == "panel_temp - °C waiting"
+  expect screen.rows_in("Watching") == ["battery_voltage 7.424 V 2s", "panel_temp - °C waiting"]
 }
 
 test "only an overdue row is grey, until its next good frame" {
@@ -324,13 +316,14 @@ test "a row that's outside a limit is red and says which, and keeps the word onc
   (raw, row) = each((3300, "6.600 V LOW"), (4201, "8.402 V HIGH"))
   screen.hear(frame_line(10, 0, [raw, 170]))
   expect screen.words_in(red).join(" ").contains("battery_voltage {row} 0s")
-  expect screen.watch_row(1) == "battery_temp 45.0 °C 0s" and not screen.words_in(red).has("45.0")
+  expect screen.rows_in("Watching")[1] == "battery_temp 45.0 °C 0s"
+    and not screen.words_in(red).has("45.0")
 
   screen.hear(frame_line(15, 1, [7]))
   expect screen.grey_words().join(" ").starts_with("battery_voltage {row} 0s overdue")
 
   screen.hear(frame_line(16, 0, [3400, 170]))
-  expect screen.watch_row(0) == "battery_voltage 6.800 V 0s"
+  expect screen.rows_in("Watching")[0] == "battery_voltage 6.800 V 0s"
   expect not screen.words_in(red).has("battery_voltage")
 }
 
@@ -400,19 +393,37 @@ test "a long unit leaves every row its name" {
   expect screen.grey_words().join(" ") == screen.rows_in("Watching")[..2].join(" ")
 }
 
-// Returns the screen's lines, with the one channel watched and heard.
-fn lines_with(name: Str, unit: Str) -> List<Text> {
+// The one channel is watched, and has been heard.
+fn screen_with_channel(name: Str, unit: Str) -> Screen {
   channel = Channel { ..plain_channel(name), unit }
   var screen = Screen.of(Beacon { frame_period_ms: 60_000, cycle: [[channel]] })
   _ = screen.press("\r")
   screen.hear_all("1,0,5")
-  screen.render().text().lines().map(line => copy line)
+  screen
 }
 
 test "control characters in a name and a unit are shown as plain ones, and harm nothing else" {
-  lines = lines_with("a\tb", "m\x1b[2JV")
-  expect lines[3].words().list().join(" ").contains("││a b 5 m?[2JV 0s │")
-  expect lines == lines_with("a b", "m?[2JV")
+  var screen = screen_with_channel("a\tb", "m\x1b[2JV")
+  var plain = screen_with_channel("a b", "m?[2JV")
+  expect screen.rows_in("Watching") == ["a b 5 m?[2JV 0s"]
+  expect screen.render().text() == plain.render().text()
+}
+
+test "at 80 by 24, the watch list is beside the search, and each list has a heading and then rows" {
+  var screen = Screen.of(limits_beacon())
+  screen.hear_all("10,0,3300,171")
+  lines = screen.press("\r\r").text().lines()
+  expect lines[1].starts_with("╭ Channels ") and lines[1].contains("╮╭ Watching ")
+  expect screen.panel_lines("Watching")[..3] == [
+    "Channel                  Value            Age",
+    "battery_voltage          6.600 V  LOW      0s",
+    "battery_temp              45.5 °C HIGH     0s",
+  ]
+  expect screen.panel_lines("Alarms") == [
+    "Channel                                           Worst   Now      Since",
+    "battery_voltage                              LOW  6.600 6.600 V       0s new",
+    "battery_temp                                 HIGH  45.5  45.5 °C      0s new",
+  ]
 }
 
 const wide_file = """
@@ -553,9 +564,10 @@ fn check_rows(actions: [Action]) {
     }
 
     if action is :hear(_) | :lose { (sent, screen.elapsed) = (sent + 1, 1s * (sent + 1)) }
+    rows = screen.rows_in("Watching")
     var grey_rows = List<Text>()
     for row, channel in watched {
-      shown = screen.watch_row(row)
+      shown = rows[row]
       (heard, raw) = newest[slots[channel]] else {
         expect shown.starts_with("{names[channel]} -") and shown.ends_with("waiting")
         continue
@@ -575,7 +587,7 @@ test "each row shows its own channel's value, age and greying" (actions: Actions
   check_rows(actions)
 }
 
-test "so do the rows of all four channels, as they go grey and are removed" {
+test "the rows of all four channels show their own values as they go grey and are removed" {
   watching: List<Action> = [:watch(3), :watch(1), :watch(2), :watch(0)]
   cycle: List<Action> = [:hear(1), :hear(2), :hear(3)]
   fading: List<Action> = [:lose, :hear(4), :lose, :lose, :lose, :lose, :hear(5)]
@@ -633,20 +645,13 @@ fn Screen.hear_all(edit self, frames: Str) {
 
 fn Screen.top_line(edit self) -> Text { @render().text().lines()[0] }
 
-// Returns the words on each line of the Alarms panel, below its headings.
-fn Screen.alarm_rows(edit self) -> List<Text> {
-  panel = @render().text().cut_text("╭ Alarms ").1 else return []
-  rows = panel.lines()[2..].filter(line => line.starts_with("│"))
-  rows.map(row => row.replace("│", "").replace("┃", "").words().list().join(" "))
-}
-
 test "the panel and the count appear with the first alarm" {
   var screen = Screen.of(limits_beacon())
   screen.hear_all("0,0,3400,80 2,0,4200,170")
   expect not screen.render().text().lower_ascii().contains("alarm")
   screen.hear_all("4,0,3399,79")
   expect screen.top_line().contains("2 alarms, 2 new")
-  expect screen.alarm_rows()
+  expect screen.rows_in("Alarms")
     == ["battery_voltage LOW 6.798 6.798 V 0s new", "battery_temp LOW -0.5 -0.5 °C 0s new"]
 }
 
@@ -657,10 +662,10 @@ test "an alarm's row has its worst value, the present one, and the time since it
   screen.elapsed = 70s
   screen.hear_all("14,0,3250,130 16,0,3700,130")
   expect screen.top_line().contains("1 alarm, 1 new")
-  expect screen.alarm_rows() == ["battery_voltage LOW 6.500 7.400 V 1m05s new"]
+  expect screen.rows_in("Alarms") == ["battery_voltage LOW 6.500 7.400 V 1m05s new"]
 
   screen.elapsed = 340s
-  expect screen.alarm_rows() == ["battery_voltage LOW 6.500 7.400 V overdue 5m35s new"]
+  expect screen.rows_in("Alarms") == ["battery_voltage LOW 6.500 7.400 V overdue 5m35s new"]
   expect screen.grey_words() == ["7.400", "overdue"]
 }
 
@@ -684,7 +689,7 @@ test "long names can be told apart in the alarm list, beside whole values" {
   screen.hear(frame_line(0, 0, List.filled(6, 1300)))
   (time, ending) = each((0s, "°C 0s new"), (1h, "°C overdue 1h00m new"))
   screen.elapsed = time
-  rows = screen.alarm_rows()
+  rows = screen.rows_in("Alarms")
   expect rows.size == 6 and screen.top_line().contains("6 alarms, 6 new")
   for row, name in long_name_endings {
     expect rows[row].starts_with("eps_solar")
@@ -699,7 +704,7 @@ test "the largest values keep their digits in the alarm list, and the alarm keep
   screen.hear(frame_line(0, 0, [Int.min_value(), 130]))
   screen.hear(frame_line(2, 0, [Int.min_value() + 1, 130]))
   screen.elapsed = each(0s, 1h)
-  words = screen.alarm_rows().join(" ")
+  words = screen.rows_in("Alarms").join(" ")
   for raw in [Int.min_value(), Int.min_value() + 1] {
     expect words.contains(" {beacon.cycle[0][0].value(raw).text()} ")
   }
@@ -754,7 +759,7 @@ test "unwatching leaves an alarm listed, and doesn't give it the focus" {
   screen.hear_all("10,0,3300,130")
   _ = screen.press("volt\r\t\t\r\x1b[Z{delete}")
   expect screen.state.picker.watched.is_empty() and screen.focus() == "search"
-  expect screen.alarm_rows() == ["battery_voltage LOW 6.600 6.600 V 0s seen"]
+  expect screen.rows_in("Alarms") == ["battery_voltage LOW 6.600 6.600 V 0s seen"]
 }
 
 test "a seen alarm's present value goes overdue at the wrap, in both lists" {
@@ -765,7 +770,7 @@ test "a seen alarm's present value goes overdue at the wrap, in both lists" {
   expect screen.grey_words().is_empty() and screen.top_line().contains("1 alarm, 0 new")
   screen.hear_all("3,1,7")
   expect screen.grey_words().join(" ") == "battery_voltage 6.600 V LOW 0s overdue 6.600 overdue"
-  expect screen.alarm_rows() == ["battery_voltage LOW 6.600 6.600 V overdue 0s seen"]
+  expect screen.rows_in("Alarms") == ["battery_voltage LOW 6.600 6.600 V overdue 0s seen"]
 }
 
 test "the choice stays on its alarm as another comes, and Enter marks that one alone" {
@@ -775,7 +780,7 @@ test "the choice stays on its alarm as another comes, and Enter marks that one a
   screen.hear_all("12,0,4201,171")
   _ = screen.press("\r")
   expect screen.top_line().contains("3 alarms, 2 new")
-  expect screen.alarm_rows() == [
+  expect screen.rows_in("Alarms") == [
     "battery_voltage HIGH 8.402 8.402 V 0s new",
     "battery_voltage LOW 6.600 8.402 V 0s new",
     "battery_temp HIGH 45.5 45.5 °C 0s seen",
@@ -822,20 +827,20 @@ test "the list scrolls, and is at its top whenever the focus is elsewhere" {
   var screen = Screen.of(beacon)
   for slot in 0..39 {
     screen.hear_all("{slot},{slot},{1300 + 10 * slot * slot}")
-    expect screen.alarm_rows()[0].starts_with("probe_{slot} ")
+    expect screen.rows_in("Alarms")[0].starts_with("probe_{slot} ")
   }
 
   _ = screen.press("\t")
   for slot in reverse 0..39 {
     expect screen.selection().starts_with("probe_{slot} ")
-    expect not screen.alarm_rows().any(row => row.contains("…"))
+    expect not screen.rows_in("Alarms").any(row => row.contains("…"))
     _ = screen.press(down)
   }
 
   screen.hear_all("39,39,1300")
   expect screen.selection().starts_with("probe_0 ")
   _ = screen.press("\t")
-  expect screen.alarm_rows()[0].starts_with("probe_39 ")
+  expect screen.rows_in("Alarms")[0].starts_with("probe_39 ")
   _ = screen.press("\t")
   expect screen.selection().starts_with("probe_39 ")
 }
@@ -854,7 +859,7 @@ test "letters typed right after marking the last alarm go to the search" {
   var screen = Screen.of(limits_beacon())
   screen.hear_all("12,0,3250,130 16,0,3700,130")
   _ = screen.press("\r\t\t\rboo")
-  expect screen.state.picker.query == "boo" and screen.alarm_rows().is_empty()
+  expect screen.state.picker.query == "boo" and screen.rows_in("Alarms").is_empty()
 }
 
 test "at 60 by 12, the watch list and the alarms each show a row, and Enter ends the alarm" {
@@ -882,7 +887,7 @@ test "with no room for an alarm's row, Enter does nothing" {
   expect not screen.press("\t\r").text().contains("6.600")
   screen.session.resize((80, 24))
   expect screen.top_line().contains("1 alarm, 1 new")
-  expect screen.alarm_rows() == ["battery_voltage LOW 6.600 7.400 V 0s new"]
+  expect screen.rows_in("Alarms") == ["battery_voltage LOW 6.600 7.400 V 0s new"]
 }
 
 // Every channel is watched, and has an alarm.
@@ -1012,7 +1017,7 @@ test "keys that come together with Ctrl-N take effect in their order" {
   )
   _ = screen.press("volt\r{keys}")
   expect screen.focus() == focus and screen.state.picker.query == query
-  expect screen.alarm_rows().size == alarms
+  expect screen.rows_in("Alarms").size == alarms
 }
 
 test "Ctrl-N keeps the new alarms, with the choice on its own or else the one below" {
@@ -1029,7 +1034,8 @@ test "greying goes on across Ctrl-N, and so does an age" {
   screen.hear_all("65534,0,3700,130 65535,1,7 1,1,7")
   screen.elapsed = 9s
   _ = screen.press("volt\r{ctrl_n}")
-  expect screen.watch_row(0) == "battery_voltage 7.400 V 9s" and screen.grey_words().is_empty()
+  expect screen.rows_in("Watching") == ["battery_voltage 7.400 V 9s"]
+    and screen.grey_words().is_empty()
   screen.hear_all("3,1,7")
   _ = screen.press(each("", ctrl_n))
   expect screen.grey_words().join(" ") == "battery_voltage 7.400 V 9s overdue"
@@ -1040,8 +1046,8 @@ test "after Ctrl-N, a repeated or late frame is counted, and changes nothing els
   _ = screen.press(ctrl_n)
   for (frame, counts) in [("10,0,3300,130", " 1 good"), ("8,0,3700,130", " 2 good")] {
     screen.hear_all(frame)
-    expect screen.top_line().contains(counts) and screen.alarm_rows().is_empty()
-    expect screen.watch_row(0) == "battery_voltage 6.600 V LOW 0s"
+    expect screen.top_line().contains(counts) and screen.rows_in("Alarms").is_empty()
+    expect screen.rows_in("Watching") == ["battery_voltage 6.600 V LOW 0s"]
   }
 }
 
@@ -1052,7 +1058,7 @@ test "Ctrl-N leaves the search, its choice, the watch list and the focus alone" 
   expect screen.state.picker.query == "bat" and screen.state.picker.selected_match == 1
   expect screen.top_line().starts_with("Waiting for a frame")
   _ = screen.press("\t{ctrl_n}")
-  expect screen.focus() == "watched" and screen.watch_row(0) == "boot_count - waiting"
+  expect screen.focus() == "watched" and screen.rows_in("Watching") == ["boot_count - waiting"]
 }
 
 test "Ctrl-N isn't taken for a step down any list" {
