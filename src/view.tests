@@ -6,6 +6,8 @@ import ./samples {
 }
 import ./units { Limit, Resolution, Value }
 
+// ---- Driving the screen
+
 const down = "\x1b[B"
 const up = "\x1b[A"
 const delete = "\x1b[3~"
@@ -44,6 +46,54 @@ fn Screen.press(edit self, keys: Str) -> Frame {
 
 fn Screen.hear(edit self, line: Str) { @station.hear(line, at(@elapsed)) }
 
+// Each frame is written without its checksum, and spaces separate them.
+fn Screen.hear_all(edit self, frames: Str) {
+  for body in frames.words() { @hear(with_checksum(body)) }
+}
+
+// ---- Reading the screen
+
+// Returns the lines inside the panel that has this title, without its scrollbar.
+fn Screen.panel_lines(edit self, title: Str) -> List<Text> {
+  lines = @render().text().lines().map(line => copy line)
+  top = lines.find_where(line => line.contains("╭ {title} ")) else return []
+  var inside = List<Text>()
+  for line in lines[top + 1..] {
+    if not line.starts_with("│") { break }
+    (left, right) = line.cut_text("││")
+    own = if title == "Watching" { right else left } else { left }
+    inside.push(own.replace("│", "").replace("┃", "").trim_end())
+  }
+
+  inside
+}
+
+// Returns the words of each row in the watch list or the alarms, however many lines it takes.
+fn Screen.rows_in(edit self, title: Str) -> List<Text> {
+  var rows = List<Text>()
+  for line in @panel_lines(title) {
+    if line.is_empty() or line.starts_with("Channel ") { continue }
+    words = line.words().list().join(" ")
+    is_continued = line[0] is ' ' | '-' | '0'..='9'
+    if is_continued and edit rows.last() is some(row) {
+      row.add(" {words}")
+    } else {
+      rows.push(words)
+    }
+  }
+
+  rows
+}
+
+fn Screen.top_line(edit self) -> Text { @render().text().lines()[0] }
+
+fn Screen.focus(edit self) -> Text {
+  _ = @render()
+  @session.focused_name() else "nothing"
+}
+
+fn Screen.selection(edit self) -> Text { ui.highlighted_text(@render()).words().list().join(" ") }
+
 fn Screen.words_in(edit self, style: Style) -> List<Text> {
   runs = @render().runs().flat_map(row => row.filter(run => run.style.color == style.color))
   runs.flat_map(run => run.text.words().map(word => copy word))
@@ -51,11 +101,128 @@ fn Screen.words_in(edit self, style: Style) -> List<Text> {
 
 fn Screen.grey_words(edit self) -> List<Text> { @words_in(grey) }
 
+fn Screen.match_names(self) -> List<Text> {
+  @state.picker.matches.map(id => @station.beacon.channel(id).name)
+}
+
 fn watched_after(keys: Str) -> List<Text> {
   var screen = Screen.new()
   _ = screen.press(keys)
   screen.state.picker.watched.map(id => screen.station.beacon.channel(id).name)
 }
+
+// ---- Screens and channels to start from
+
+// The battery's voltage is watched and low, and the focus is on its alarm, which has been seen.
+fn screen_with_seen_alarm() -> Screen {
+  var screen = Screen.of(limits_beacon())
+  screen.hear_all("10,0,3300,130")
+  _ = screen.press("volt\r\t\t\r")
+  expect screen.top_line().contains("1 alarm, 0 new") and screen.focus() == "alarms"
+  screen
+}
+
+const solar_panels: List<Text> = ["plus_x", "minus_x", "plus_y", "minus_y", "plus_z", "minus_z"]
+
+// The names differ only in the middle.
+fn solar_beacon() -> Beacon {
+  var beacon = long_names_beacon()
+  for position, panel in solar_panels {
+    beacon.cycle[0][position].name = "eps_solar_panel_{panel}_temperature"
+  }
+
+  beacon
+}
+
+const wide_file = """
+  \{"frame_period_ms": 60000, "cycle": [
+    [\{"name": "wide_counter", "unit": "V", "scale": 2147483647, "offset": 0,
+      "resolution": 0.999999999, "high": 1}],
+    []
+  ]}
+  """
+
+const wide_value = "19807040599535671740041015769.616271871"
+
+// The sizes of one channel's parts. Any value above 0 is outside its limit, if it has one.
+data Shape { name: u8, unit: u8, is_wide: Bool, raw: Int, scale: i32, places: u8, has_high: Bool }
+
+type Shapes = List<Shape> where 1 <= it.size <= 12
+
+// Each name starts with a letter of its own.
+fn Shape.channel(self, position: Size) -> Channel {
+  (name_letter, unit_letter) = if @is_wide { ("電", "度") } else { ("n", "u") }
+  Channel {
+    name: "{Char(u8(97 + position))}{name_letter.repeat(@name % 60)}",
+    unit: unit_letter.repeat(@unit % 70),
+    scale: @scale,
+    offset: 0,
+    resolution: Resolution { digits: 999_999_999, places: @places % 80 },
+    high: if @has_high { Limit { value: Value { digits: 0, places: 0 } } } else { none },
+  }
+}
+
+// All of the channels are watched, and have been heard.
+fn Screen.watching(shapes: [Shape], size: (Int, Int)) -> Screen {
+  channels = List.filled_by(shapes.size, position => shapes[position].channel(position))
+  var screen = Screen.of(Beacon { frame_period_ms: 60_000, cycle: [channels] }, size)
+  screen.hear(frame_line(0, 0, shapes.map(shape => shape.raw)))
+  _ = screen.press("\r".repeat(shapes.size))
+  screen
+}
+
+// Every channel is watched, and has an alarm.
+fn Screen.alarmed(shapes: [Shape], size: (Int, Int)) -> Screen {
+  Screen.watching(
+    shapes.map(shape => Shape {
+      ..shape,
+      raw: max(shape.raw, 1),
+      scale: max(shape.scale, 1),
+      has_high: true,
+    }),
+    size,
+  )
+}
+
+// One of the keys or clicks that the screen listens for, or a frame.
+type Move = event(choice: u8) | frame(voltage: u8, temperature: u8)
+type Moves = List<Move> where it.size <= 30
+
+// ---- Telling which channel a row is
+
+// A name that repeats one letter, but for two marks. It has 60 letters, or up to three fewer.
+data Marked { shorter_by: u8, marks: [(u8, u8); 2] }
+
+type MarkedNames = List<Marked> where 2 <= it.size <= 10
+
+fn Marked.name(self, letter: Str, longest: Size) -> Text {
+  var spelled: List<Text> = List.filled(longest - @shorter_by % 4, letter)
+  for (position, mark) in @marks {
+    spelled[position % spelled.size] = ["x", "y", "…", "é", "池"][mark % 5]
+  }
+
+  spelled.join("")
+}
+
+// Returns whether the name could be the one that's shown, if "…" stands for any text.
+fn fits(shown: Str, name: Str) -> Bool {
+  (start, some(rest)) = shown.cut_text("…") else return shown == name
+  name.starts_with(start)
+    and name.size >= start.size
+    and List
+      .filled_by(name.size - start.size + 1, skipped => start.size + skipped)
+      .any(from => name.bytes[from..].utf8() is some(left) and fits(rest, left))
+}
+
+// Returns the channels that a row could be. Its name is all that comes before its first value.
+fn channels_for(row: Str, all_names: [Text]) -> List<Text> {
+  words = row.replace("✓", "").replace("┃", "").words().list()
+  end = words.find_where(word => word == "HIGH" or word[0].is_digit()) else words.size
+  shown = words[..end].join("")
+  if all_names.has(shown) { [shown] } else { all_names.filter(name => fits(shown, name)) }
+}
+
+// ---- Tests
 
 test "typing narrows the channels, and Escape brings them back" {
   var screen = Screen.new()
@@ -69,10 +236,6 @@ test "Enter watches the best match, once, in the order picked" {
   expect watched_after("temp\rbvolt\rtemp\r") == ["panel_temp", "battery_voltage"]
   expect watched_after("cur batt\r") == ["battery_current"]
   expect watched_after("zz\r").is_empty()
-}
-
-fn Screen.match_names(self) -> List<Text> {
-  @state.picker.matches.map(id => @station.beacon.channel(id).name)
 }
 
 test "a whole name is the first match, and Enter watches it" {
@@ -158,18 +321,6 @@ test "long names can be told apart in the search and in the watch list" {
   }
 }
 
-const solar_panels: List<Text> = ["plus_x", "minus_x", "plus_y", "minus_y", "plus_z", "minus_z"]
-
-// The names differ only in the middle.
-fn solar_beacon() -> Beacon {
-  var beacon = long_names_beacon()
-  for position, panel in solar_panels {
-    beacon.cycle[0][position].name = "eps_solar_panel_{panel}_temperature"
-  }
-
-  beacon
-}
-
 test "six solar panels can be told apart in the search and in the watch list" {
   var screen = Screen.of(solar_beacon())
   _ = screen.press("\r".repeat(6))
@@ -209,38 +360,6 @@ test "two names that look alike are told apart, though another comes between the
     "  obc_board…mperature",
     "  radio_boa…mperature",
   ]
-}
-
-// A name that repeats one letter, but for two marks. It has 60 letters, or up to three fewer.
-data Marked { shorter_by: u8, marks: [(u8, u8); 2] }
-
-type MarkedNames = List<Marked> where 2 <= it.size <= 10
-
-fn Marked.name(self, letter: Str, longest: Size) -> Text {
-  var spelled: List<Text> = List.filled(longest - @shorter_by % 4, letter)
-  for (position, mark) in @marks {
-    spelled[position % spelled.size] = ["x", "y", "…", "é", "池"][mark % 5]
-  }
-
-  spelled.join("")
-}
-
-// Returns whether the name could be the one that's shown, if "…" stands for any text.
-fn fits(shown: Str, name: Str) -> Bool {
-  (start, some(rest)) = shown.cut_text("…") else return shown == name
-  name.starts_with(start)
-    and name.size >= start.size
-    and List
-      .filled_by(name.size - start.size + 1, skipped => start.size + skipped)
-      .any(from => name.bytes[from..].utf8() is some(left) and fits(rest, left))
-}
-
-// Returns the channels that a row could be. Its name is all that comes before its first value.
-fn channels_for(row: Str, all_names: [Text]) -> List<Text> {
-  words = row.replace("✓", "").replace("┃", "").words().list()
-  end = words.find_where(word => word == "HIGH" or word[0].is_digit()) else words.size
-  shown = words[..end].join("")
-  if all_names.has(shown) { [shown] } else { all_names.filter(name => fits(shown, name)) }
 }
 
 test "from 80 by 24 up, each row of the three lists can only be one channel, which is its own" (
@@ -342,38 +461,6 @@ test "a value that can't fit ends in an ellipsis, so it never passes for another
   expect shown == whole or (shown.strip_suffix("…") is some(start) and whole.starts_with(start))
 }
 
-// Returns the lines inside the panel that has this title, without its scrollbar.
-fn Screen.panel_lines(edit self, title: Str) -> List<Text> {
-  lines = @render().text().lines().map(line => copy line)
-  top = lines.find_where(line => line.contains("╭ {title} ")) else return []
-  var inside = List<Text>()
-  for line in lines[top + 1..] {
-    if not line.starts_with("│") { break }
-    (left, right) = line.cut_text("││")
-    own = if title == "Watching" { right else left } else { left }
-    inside.push(own.replace("│", "").replace("┃", "").trim_end())
-  }
-
-  inside
-}
-
-// Returns the words of each row in the watch list or the alarms, however many lines it takes.
-fn Screen.rows_in(edit self, title: Str) -> List<Text> {
-  var rows = List<Text>()
-  for line in @panel_lines(title) {
-    if line.is_empty() or line.starts_with("Channel ") { continue }
-    words = line.words().list().join(" ")
-    is_continued = line[0] is ' ' | '-' | '0'..='9'
-    if is_continued and edit rows.last() is some(row) {
-      row.add(" {words}")
-    } else {
-      rows.push(words)
-    }
-  }
-
-  rows
-}
-
 test "a long unit leaves every row its name" {
   var beacon = limits_beacon()
   beacon.cycle[1].push(Channel {
@@ -426,48 +513,11 @@ test "at 80 by 24, the watch list is beside the search, and each list has a head
   ]
 }
 
-const wide_file = """
-  \{"frame_period_ms": 60000, "cycle": [
-    [\{"name": "wide_counter", "unit": "V", "scale": 2147483647, "offset": 0,
-      "resolution": 0.999999999, "high": 1}],
-    []
-  ]}
-  """
-
-const wide_value = "19807040599535671740041015769.616271871"
-
 test "a wide value leaves its row the name, the limit, the age and the word overdue" {
   var screen = Screen.of(Beacon.parse(wide_file))
   _ = screen.press("\r")
   screen.hear_all("10,0,9223372036854775807 15,1")
   expect screen.rows_in("Watching") == ["wide_counter HIGH 0s overdue {wide_value} V"]
-}
-
-// The sizes of one channel's parts. Any value above 0 is outside its limit, if it has one.
-data Shape { name: u8, unit: u8, is_wide: Bool, raw: Int, scale: i32, places: u8, has_high: Bool }
-
-type Shapes = List<Shape> where 1 <= it.size <= 12
-
-// Each name starts with a letter of its own.
-fn Shape.channel(self, position: Size) -> Channel {
-  (name_letter, unit_letter) = if @is_wide { ("電", "度") } else { ("n", "u") }
-  Channel {
-    name: "{Char(u8(97 + position))}{name_letter.repeat(@name % 60)}",
-    unit: unit_letter.repeat(@unit % 70),
-    scale: @scale,
-    offset: 0,
-    resolution: Resolution { digits: 999_999_999, places: @places % 80 },
-    high: if @has_high { Limit { value: Value { digits: 0, places: 0 } } } else { none },
-  }
-}
-
-// All of the channels are watched, and have been heard.
-fn Screen.watching(shapes: [Shape], size: (Int, Int)) -> Screen {
-  channels = List.filled_by(shapes.size, position => shapes[position].channel(position))
-  var screen = Screen.of(Beacon { frame_period_ms: 60_000, cycle: [channels] }, size)
-  screen.hear(frame_line(0, 0, shapes.map(shape => shape.raw)))
-  _ = screen.press("\r".repeat(shapes.size))
-  screen
 }
 
 // The word is the text, or else its start and an ellipsis.
@@ -638,13 +688,6 @@ test "no keys watch a channel twice, on any size of screen" (
   }
 }
 
-// Each frame is written without its checksum, and spaces separate them.
-fn Screen.hear_all(edit self, frames: Str) {
-  for body in frames.words() { @hear(with_checksum(body)) }
-}
-
-fn Screen.top_line(edit self) -> Text { @render().text().lines()[0] }
-
 test "the panel and the count appear with the first alarm" {
   var screen = Screen.of(limits_beacon())
   screen.hear_all("0,0,3400,80 2,0,4200,170")
@@ -712,13 +755,6 @@ test "the largest values keep their digits in the alarm list, and the alarm keep
   expect words.starts_with("b") and words.contains("ge LOW") and words.contains(" V")
   expect words.contains("new") and words.contains("overdue") == (screen.elapsed == 1h)
 }
-
-fn Screen.focus(edit self) -> Text {
-  _ = @render()
-  @session.focused_name() else "nothing"
-}
-
-fn Screen.selection(edit self) -> Text { ui.highlighted_text(@render()).words().list().join(" ") }
 
 test "Tab goes round the search, the watch list and the alarms, skipping an empty list" {
   (keys, frames, round) = each(
@@ -890,19 +926,6 @@ test "with no room for an alarm's row, Enter does nothing" {
   expect screen.rows_in("Alarms") == ["battery_voltage LOW 6.600 7.400 V 0s new"]
 }
 
-// Every channel is watched, and has an alarm.
-fn Screen.alarmed(shapes: [Shape], size: (Int, Int)) -> Screen {
-  Screen.watching(
-    shapes.map(shape => Shape {
-      ..shape,
-      raw: max(shape.raw, 1),
-      scale: max(shape.scale, 1),
-      has_high: true,
-    }),
-    size,
-  )
-}
-
 // Returns the alarm in a row, and whether the Alarms panel has that row with its worst value whole.
 fn Screen.look_for_alarm(edit self, row: Size) -> (LimitId, Bool) {
   (id, alarm) = @station.alarms.in_row(row)
@@ -947,10 +970,6 @@ test "from 60 by 12 up, any alarm can be read and marked, unless its value has o
   expect screen.station.alarms.new_count() == 0
 }
 
-// One of the keys or clicks that the screen listens for, or a frame.
-type Move = event(choice: u8) | frame(voltage: u8, temperature: u8)
-type Moves = List<Move> where it.size <= 30
-
 test "only Enter in the alarms marks one, and no frame takes the focus, on any size of screen" (
   moves: Moves,
   columns: u8,
@@ -988,15 +1007,6 @@ test "Ctrl-N zeroes the counts wherever the focus is, and keeps the latest frame
   expect screen.top_line().words().list().join(" ") == "Frame 11, 0s ago 0 good 0 bad"
   screen.hear_all("14,0,3700,130")
   expect screen.top_line().ends_with(" 1 good  0 bad")
-}
-
-// The battery's voltage is watched and low, and the focus is on its alarm, which has been seen.
-fn screen_with_seen_alarm() -> Screen {
-  var screen = Screen.of(limits_beacon())
-  screen.hear_all("10,0,3300,130")
-  _ = screen.press("volt\r\t\t\r")
-  expect screen.top_line().contains("1 alarm, 0 new") and screen.focus() == "alarms"
-  screen
 }
 
 test "Ctrl-N clears a seen alarm and leaves its list, and the watched row stays red" {
