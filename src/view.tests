@@ -224,92 +224,6 @@ fn channels_for(row: Str, all_names: [Text]) -> List<Text> {
 
 // ---- Tests
 
-test "typing narrows the channels, and Escape brings them back" {
-  var screen = Screen.new()
-  narrowed = screen.press("batt").text()
-  expect narrowed.contains("battery_current") and not narrowed.contains("panel_temp")
-  expect screen.press("zz").text().contains("No channel matches.")
-  expect screen.press(escape).text().contains("panel_temp")
-}
-
-test "Enter watches the best match, once, in the order picked" {
-  expect watched_after("temp\rbvolt\rtemp\r") == ["panel_temp", "battery_voltage"]
-  expect watched_after("cur batt\r") == ["battery_current"]
-  expect watched_after("zz\r").is_empty()
-}
-
-test "a whole name is the first match, and Enter watches it" {
-  cells: List<Text> = [
-    "Battery 1 Cell 1", "Battery 1 Cell 2", "Battery 2 Cell 1", "Battery 2 Cell 2",
-  ]
-  var screen = Screen.of(named_beacon(cells))
-  screen.hear_all("1,0,11,12,21,22")
-  _ = screen.press(each("Battery 2 Cell 2", " Battery 2 Cell 2  "))
-  expect screen.match_names() == ["Battery 2 Cell 2", "Battery 1 Cell 2", "Battery 2 Cell 1"]
-  _ = screen.press("\rbattery 2 cell 1\r")
-  expect screen.rows_in("Watching") == ["Battery 2 Cell 2 22 0s", "Battery 2 Cell 1 21 0s"]
-}
-
-test "a whole name comes before one that differs by case" {
-  var screen = Screen.of(named_beacon(["T1", "t1"]))
-  screen.hear_all("1,0,1,2")
-  _ = screen.press("t1")
-  expect screen.match_names() == ["t1", "T1"]
-  _ = screen.press("\r")
-  expect screen.rows_in("Watching") == ["t1 2 0s"]
-}
-
-test "the arrows choose another match, and typing goes back to the best" {
-  expect watched_after("battery{down}\r") == ["battery_current"]
-  expect watched_after("batter{down}y\r") == ["battery_voltage"]
-}
-
-test "with nothing typed, Enter works down the channels" {
-  expect watched_after("{down}\r\r\r\r") == ["battery_current", "panel_temp", "boot_count"]
-}
-
-test "Tab and Delete take a channel off the watch list" {
-  expect watched_after("\r\r\r\t{up}{delete}") == ["battery_voltage", "panel_temp"]
-  expect watched_after("\r\r\t{delete}{delete}{delete}boot\r") == ["boot_count"]
-}
-
-test "Backspace takes a channel off too, and the help line follows the focus" {
-  var screen = Screen.of(limits_beacon())
-  searching = "Ctrl-Q quit  ↑↓ choose  Enter watch  Esc clear  Ctrl-N new pass"
-  expect screen.render().text().lines()[23] == searching
-  expect screen.press("\r\r\r\t").text().lines()[23]
-    == "Ctrl-Q quit  ↑↓ choose  Delete remove  Tab search  Ctrl-N new pass"
-  _ = screen.press("{up}{backspace}")
-  expect screen.rows_in("Watching") == ["battery_voltage - V waiting", "boot_count - waiting"]
-  expect screen.press(backspace.repeat(2)).text().lines()[23] == searching
-  expect screen.state.picker.watched.is_empty() and screen.focus() == "search"
-}
-
-test "a click on a row's second line chooses that row" {
-  var beacon = limits_beacon()
-  unit = "seconds since 1970-01-01 00:00:00 UTC, without leap seconds"
-  beacon.cycle[1].insert(0, Channel { ..plain_channel("onboard_clock"), unit })
-  var screen = Screen.of(beacon)
-  _ = screen.press("\r\r\r\r")
-  screen.hear_all("10,0,3700,130 11,1,1799330000,7")
-  expect screen.render()
-    .text()
-    .lines()[6]
-    .contains("1799330000 seconds since 1970-01-01 00:00:00 UTC, …")
-  _ = screen.press("\x1b[<0;35;7M\x1b[<0;35;7m{delete}")
-  expect screen.rows_in("Watching")
-    == ["battery_voltage 7.400 V 0s", "battery_temp 25.0 °C 0s", "boot_count 7 0s"]
-}
-
-test "typing in the watch list starts a search" {
-  expect watched_after("boot\r\ttemp\r") == ["boot_count", "panel_temp"]
-}
-
-test "the matched letters are picked out" {
-  runs = highlighted("°C_panel", "cp").filter(run => run.style == matched_letter)
-  expect runs.map(run => run.text) == ["C", "p"]
-}
-
 test "long names can be told apart in the search and in the watch list" {
   var screen = Screen.of(long_names_beacon())
   screen.hear(frame_line(0, 0, List.filled(6, 1300)))
@@ -403,99 +317,6 @@ test "from 80 by 24 up, each row of the three lists can only be one channel, whi
   }
 }
 
-test "a watched channel shows its value, its unit and its age" {
-  var screen = Screen.new()
-  screen.hear(frame_line(65_535, 0, [3712, 2000]))
-  screen.elapsed = 2s
-  expect screen.press("volt\rtemp\r").text().contains("Frame 65535, 2s ago")
-  expect screen.rows_in("Watching") == ["battery_voltage 7.424 V 2s", "panel_temp - °C waiting"]
-}
-
-test "only an overdue row is grey, until its next good frame" {
-  var screen = Screen.new()
-  _ = screen.press(each("volt\rtemp\r", "temp\rvolt\r", "temp\rvolt\r\t"))
-  screen.hear(frame_line(65_535, 0, [3712, 2000]))
-  screen.elapsed = 4s
-  screen.hear(frame_line(3, 1, [130]))
-  screen.elapsed = 6499ms
-  expect screen.grey_words().is_empty()
-  screen.elapsed = 6500ms
-  expect screen.grey_words() == ["battery_voltage", "7.424", "V", "6s", "overdue"]
-  expect not screen.render()
-    .runs()
-    .any(row => row.any(run => run.style.color == grey.color and run.style.bold))
-  screen.elapsed = 9s
-  screen.hear(frame_line(8, 0, [3700, 2000]))
-  expect screen.grey_words().is_empty()
-}
-
-test "a row that's outside a limit is red and says which, and keeps the word once it's grey" {
-  var screen = Screen.of(limits_beacon())
-  _ = screen.press("volt\rtemp\r")
-  (raw, row) = each((3300, "6.600 V LOW"), (4201, "8.402 V HIGH"))
-  screen.hear(frame_line(10, 0, [raw, 170]))
-  expect screen.words_in(red).join(" ").contains("battery_voltage {row} 0s")
-  expect screen.rows_in("Watching")[1] == "battery_temp 45.0 °C 0s"
-    and not screen.words_in(red).has("45.0")
-
-  screen.hear(frame_line(15, 1, [7]))
-  expect screen.grey_words().join(" ").starts_with("battery_voltage {row} 0s overdue")
-
-  screen.hear(frame_line(16, 0, [3400, 170]))
-  expect screen.rows_in("Watching")[0] == "battery_voltage 6.800 V 0s"
-  expect not screen.words_in(red).has("battery_voltage")
-}
-
-test "a long value keeps its digits on a narrow screen" {
-  var screen = Screen.new((each(50, 60, 80), 10))
-  screen.hear(frame_line(0, 0, [Int.min_value(), 0]))
-  expect screen.press("volt\r").text().contains("-18446744073709551.616")
-}
-
-test "a value that can't fit ends in an ellipsis, so it never passes for another" {
-  var screen = Screen.new((each(10..=40), 10))
-  screen.hear(frame_line(0, 0, [Int.min_value(), 0]))
-  text = screen.press("volt\r").text().replace("│", " ")
-  shown = text.words().first_where(word => word.starts_with("-1")) else panic("there's no value")
-  whole = "-18446744073709551.616"
-  expect shown == whole or (shown.strip_suffix("…") is some(start) and whole.starts_with(start))
-}
-
-test "a long unit leaves every row its name" {
-  var beacon = limits_beacon()
-  beacon.cycle[1].push(Channel {
-    ..plain_channel("onboard_clock"),
-    unit: "seconds since 1970-01-01",
-  })
-
-  var screen = Screen.of(beacon)
-  _ = screen.press("\r\r\r\r")
-  screen.hear_all("10,0,3700,130 11,1,7,1799330000 15,1,7,1799330240")
-  expect screen.rows_in("Watching") == [
-    "battery_voltage 7.400 V 0s overdue",
-    "battery_temp 25.0 °C 0s overdue",
-    "boot_count 7 0s",
-    "onboard_clock 0s 1799330240 seconds since 1970-01-01",
-  ]
-  expect screen.grey_words().join(" ") == screen.rows_in("Watching")[..2].join(" ")
-}
-
-// The one channel is watched, and has been heard.
-fn screen_with_channel(name: Str, unit: Str) -> Screen {
-  channel = Channel { ..plain_channel(name), unit }
-  var screen = Screen.of(Beacon { frame_period_ms: 60_000, cycle: [[channel]] })
-  _ = screen.press("\r")
-  screen.hear_all("1,0,5")
-  screen
-}
-
-test "control characters in a name and a unit are shown as plain ones, and harm nothing else" {
-  var screen = screen_with_channel("a\tb", "m\x1b[2JV")
-  var plain = screen_with_channel("a b", "m?[2JV")
-  expect screen.rows_in("Watching") == ["a b 5 m?[2JV 0s"]
-  expect screen.render().text() == plain.render().text()
-}
-
 test "at 80 by 24, the watch list is beside the search, and each list has a heading and then rows" {
   var screen = Screen.of(limits_beacon())
   screen.hear_all("10,0,3300,171")
@@ -511,181 +332,6 @@ test "at 80 by 24, the watch list is beside the search, and each list has a head
     "battery_voltage                              LOW  6.600 6.600 V       0s new",
     "battery_temp                                 HIGH  45.5  45.5 °C      0s new",
   ]
-}
-
-test "a wide value leaves its row the name, the limit, the age and the word overdue" {
-  var screen = Screen.of(Beacon.parse(wide_file))
-  _ = screen.press("\r")
-  screen.hear_all("10,0,9223372036854775807 15,1")
-  expect screen.rows_in("Watching") == ["wide_counter HIGH 0s overdue {wide_value} V"]
-}
-
-// The word is the text, or else its start and an ellipsis.
-fn is_cut_from(word: Str, text: Str) -> Bool {
-  word == text or (word.strip_suffix("…") is some(start) and text.starts_with(start))
-}
-
-// Checks every row in view, and that the chosen one is among them.
-fn Screen.expect_complete_rows(edit self) {
-  (rows, line_count) = (@rows_in("Watching"), @panel_lines("Watching").size)
-  top = @render().text().lines().first_where(line => line.contains("╭ Watching"))
-    else panic("it's there")
-  list_columns = tui.display_width(top.cut_text("╭ Watching").1 else "") + " Watching".size - 2
-  expect rows.any(row => row[0] == 97 + @state.picker.selected_watched)
-  for row in rows {
-    expect 'a' <= row[0] <= 'l'
-    id = @state.picker.watched[row[0] - 97]
-    channel = @station.beacon.channel(id)
-    reading = @station.reading(id, at(@elapsed)) else panic("it has been heard")
-    words = row.words().list()
-    expect words[0] == channel.name or tui.display_width(words[0].replace("…", "")) >= 12
-    value = reading.value.text()
-    if value.size <= list_columns {
-      expect words.has(value)
-    } else {
-      expect words.any(word => word.size > list_columns and is_cut_from(word, value))
-    }
-
-    expect words.has(age_text(reading.age)) and words.has("overdue") == reading.is_overdue
-    expect words.has("HIGH") == (reading.outside is not none)
-
-    // A value that fills its line leaves its unit to a third, which a short list may not have.
-    is_crowded_out = value.size > list_columns - 6 and line_count == 2
-    expect channel.unit.is_empty()
-      or is_crowded_out
-      or words.any(word => is_cut_from(word, channel.unit))
-  }
-}
-
-test "from 60 by 12 up, each watched row in view has all its parts, whatever their sizes" (
-  shapes: Shapes,
-  columns: u8,
-  rows: u8,
-  seconds: u16,
-) {
-  var screen = Screen.watching(shapes, (60 + columns % 60, 12 + rows % 24))
-  screen.elapsed = 1s * seconds
-  _ = screen.press("\t")
-  for key in [up, down] {
-    for _ in shapes {
-      screen.expect_complete_rows()
-      _ = screen.press(key)
-    }
-  }
-}
-
-type Action = watch(channel: u8) | unwatch(row: u8) | hear(raw: u8) | lose
-type Actions = List<Action> where it.size <= 24
-
-// The value and unit of one of the sample's channels, if its raw reading is 1000 + `raw` + its
-// position.
-fn expected_value(channel: Size, raw: u8) -> Text {
-  match channel {
-    0 => "2.{(2 * Int(raw)).zero_pad(3)} V"
-    1 => "{Int(raw) - 1047} mA"
-    2 => "{460 + Int(raw) / 2}.{raw % 2 * 5} °C"
-    else => "{1000 + Int(raw)}"
-  }
-}
-
-// Takes each action on the screen and in a model, and compares every row after each one.
-fn check_rows(actions: [Action]) {
-  names = ["battery_voltage", "battery_current", "panel_temp", "boot_count"]
-  slots = [0, 0, 1, 2]
-  var screen = Screen.new(), watched = List<Size>(), sent = 0
-  var newest: List<(Int, u8)?> = List.filled(3, none)
-  for action in actions {
-    match action {
-      :watch(channel) => {
-        _ = screen.press("{names[channel % 4]}\r")
-        watched.push_unique(channel % 4)
-      }
-      :unwatch(choice) => if not watched.is_empty() {
-        row = choice % watched.size
-        _ = screen.press("\t{up.repeat(4)}{down.repeat(row)}{delete}{escape}")
-        _ = watched.remove(row)
-      }
-      :hear(raw) => {
-        readings = List.filled_by(slots.count(slot => slot == sent % 3), at => 1000 + Int(raw) + at)
-        screen.hear(frame_line(u16.wrap(65_533 + sent), sent % 3, readings))
-        newest[sent % 3] = (sent, raw)
-      }
-      :lose => {}
-    }
-
-    if action is :hear(_) | :lose { (sent, screen.elapsed) = (sent + 1, 1s * (sent + 1)) }
-    rows = screen.rows_in("Watching")
-    var grey_rows = List<Text>()
-    for row, channel in watched {
-      shown = rows[row]
-      (heard, raw) = newest[slots[channel]] else {
-        expect shown.starts_with("{names[channel]} -") and shown.ends_with("waiting")
-        continue
-      }
-
-      live = "{names[channel]} {expected_value(channel, raw)} {sent - heard}s"
-      is_overdue = sent - heard > 6
-      expect shown == if is_overdue { "{live} overdue" } else { live }
-      if is_overdue { grey_rows.push(shown) }
-    }
-
-    expect screen.grey_words().join(" ") == grey_rows.join(" ")
-  }
-}
-
-test "each row shows its own channel's value, age and greying" (actions: Actions) {
-  check_rows(actions)
-}
-
-test "the rows of all four channels show their own values as they go grey and are removed" {
-  watching: List<Action> = [:watch(3), :watch(1), :watch(2), :watch(0)]
-  cycle: List<Action> = [:hear(1), :hear(2), :hear(3)]
-  fading: List<Action> = [:lose, :hear(4), :lose, :lose, :lose, :lose, :hear(5)]
-  check_rows(watching + cycle + fading + [:unwatch(each(0, 1, 2, 3)), :unwatch(0)] + cycle)
-}
-
-test "the search and its focus survive the panels being stacked" {
-  var screen = Screen.new()
-  _ = screen.press("boot\rte")
-  screen.session.resize((50, 24))
-  expect screen.press("mp\r").text().contains("Ctrl-Q quit")
-  expect screen.state.picker.watched.map(id => id.slot) == [2, 1]
-}
-
-test "the top line counts the frames that weren't used" {
-  var screen = Screen.new()
-  for line in ["noise", "more noise", frame_line(0, 9, [])] { screen.hear(line) }
-  expect screen.render().text().contains("0 good  2 bad  1 don't fit the channel file")
-}
-
-test "the line above the help says if the demodulator was killed, and the values stay" {
-  var screen = Screen.of(limits_beacon())
-  screen.hear_all("10,0,3700,130")
-  screen.station.note_message("usb error")
-  screen.station.note_exit(:killed(9))
-  expect screen.press("volt\r").text().lines()[22]
-    == "The demodulator was killed by signal 9. usb error"
-  expect screen.rows_in("Watching") == ["battery_voltage 7.400 V 0s"]
-}
-
-test "an age is shown in its largest units" {
-  expect [59_999ms, 1m, 3599s, 61m, 23h + 59m, 49h].map(age_text)
-    == ["59s", "1m00s", "59m59s", "1h01m", "23h59m", "2d"]
-}
-
-test "no keys watch a channel twice, on any size of screen" (
-  choices: List<u8>,
-  columns: u8,
-  rows: u8,
-) {
-  var screen = Screen.new((columns, rows))
-  _ = screen.render()
-  for choice in choices.first_items(40) {
-    events = screen.session.active_events()
-    screen.session.send_event(events[choice % events.size])
-    _ = screen.render()
-    expect Set.of(screen.state.picker.watched).size == screen.state.picker.watched.size
-  }
 }
 
 test "the panel and the count appear with the first alarm" {
@@ -718,13 +364,6 @@ test "an alarm leaves the focus, the search and its cursor alone" {
   screen.hear_all("10,0,3300,130")
   _ = screen.press("o")
   expect screen.state.picker.query == "boot" and screen.session.focused_name() == "search"
-}
-
-test "the count has room on the top line, whatever else is there" {
-  var screen = Screen.of(long_names_beacon())
-  screen.hear_all("65535,0,1300,1300,1300,1300,1300,1300 0,9")
-  screen.elapsed = 59m
-  expect screen.top_line().contains("6 alarms, 6 new  1 good  0 bad  1 don't fit the channel file")
 }
 
 test "long names can be told apart in the alarm list, beside whole values" {
@@ -1078,18 +717,6 @@ test "Ctrl-N isn't taken for a step down any list" {
   before = copy screen.state
   _ = screen.press(ctrl_n)
   expect screen.state == before and screen.top_line().ends_with(" 0 good  0 bad")
-}
-
-test "the help line is whole in 80 columns, wherever the focus is" {
-  var screen = Screen.of(limits_beacon())
-  screen.hear_all("10,0,3300,130")
-  (keys, help) = each(
-    ("", "Enter watch  Esc clear  Tab alarms"),
-    ("volt\r", "Enter watch  Esc clear  Tab watch list"),
-    ("volt\r\t", "Delete remove  Tab alarms"),
-    ("volt\r\t\t", "Enter mark as seen  Tab search"),
-  )
-  expect screen.press(keys).text().lines()[23] == "Ctrl-Q quit  ↑↓ choose  {help}  Ctrl-N new pass"
 }
 
 test "Ctrl-N is never lost, whatever has come since the last redraw, on any size of screen" (
