@@ -132,7 +132,7 @@ test "a frame that ends the only alarm and raises another doesn't empty the list
   expect screen.focus() == "alarms" and screen.selection().ends_with("new")
 }
 
-test "the list scrolls, and is at its top whenever the focus is elsewhere" {
+test "the alarm list scrolls, and is at its top whenever the focus is elsewhere" {
   var beacon = long_names_beacon()
   beacon.cycle =
     List.filled_by(40, slot => [Channel { ..beacon.cycle[0][0], name: "probe_{slot}" }])
@@ -183,7 +183,7 @@ test "the choice stays on its alarm as another comes, and Enter marks that one a
   ]
 }
 
-test "if the list empties and refills between two redraws, Enter doesn't mark the new alarm" {
+test "if the alarm list empties and refills between two redraws, Enter doesn't mark the new alarm" {
   var screen = Screen.of(limits_beacon())
   screen.hear_all("10,0,3300,130")
   _ = screen.press("\t\r")

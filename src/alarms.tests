@@ -1,10 +1,9 @@
 // These tests raise alarms as the program does, by giving lines to a station.
-import ./samples { at, frame_line, limits_beacon, with_checksum }
+import ./samples { at, frame_line, frame_lines, limits_beacon }
 import ./station { Station }
 
-// Each frame is written without its checksum, and spaces separate them.
 fn hear(edit station: Station, frames: Str, time: Duration = 0s) {
-  for body in frames.words() { station.hear(with_checksum(body), at(time)) }
+  for line in frame_lines(frames) { station.hear(line, at(time)) }
 }
 
 fn after(frames: Str) -> Station {
@@ -73,7 +72,7 @@ test "a repeat doesn't raise an alarm again, whether or not its value was ever s
   expect rows(station).is_empty() and station.alarms.raised_count == 1
 }
 
-test "nor does one across the counter's wrap" {
+test "a repeat from before the counter's wrap doesn't raise an alarm again" {
   var station = after("65534,0,3000,130 0,0,3700,130 1,1,7")
   mark_row(edit station, 0)
   hear(edit station, "65534,0,3000,130")
@@ -154,8 +153,8 @@ test "a new pass keeps the alarms that haven't been seen, over or not, and the r
   expect station.take_ring()
 }
 
-// A model of the ticket's rules for `limits_beacon`. It knows each frame's true number, forgets no
-// frame, and has its limits as raw readings.
+// A model of README.md's rules for alarms and for a new pass, on `limits_beacon`. It knows each
+// frame's true number, forgets no frame, and has its limits as raw readings.
 type Model {
   heard: List<(Int, List<Int>)> = [],
   // The newest comes first.

@@ -43,18 +43,18 @@ test "a limit keeps every digit that the file gives it" {
   expect beacon.cycle[0][0].low?.value.text() == low
 }
 
-test "a limit in any other form is refused" {
+test "a limit that isn't a plain decimal number is refused" {
   low = each("1e-3", "1.0E0", "true", "null", `"6.8"`, "[6.8]")
   problem = problem_with(limits_file.replace("6.8", low))
   expect problem.contains("cycle[0][0].low") and problem.contains("must be a decimal number")
 }
 
-test "so is one with 19 digits, counting its zeros" {
+test "a limit with 19 digits is refused, counting its zeros" {
   low = each("0.123456789012345678", "6.800000000000000000", "-1000000000000000000")
   expect problem_with(limits_file.replace("6.8", low)).contains("at most 18 digits")
 }
 
-test "so is a number that JSON doesn't allow" {
+test "a limit is refused if JSON doesn't allow it as a number" {
   low = each("6.", ".5", "+6", "06")
   expect problem_with(limits_file.replace("6.8", low)).contains("syntax error at line 3")
 }

@@ -5,7 +5,7 @@ import sockets { FakeSignals }
 import system { FakeDisk, FakeEnv, FakeLog, FakeStdin, FakeStdout }
 import unix { FakeProcess, FakeTerminal }
 import extra/tui
-import ./samples { channel_file, frame_line, limits_file, with_checksum }
+import ./samples { channel_file, frame_line, frame_lines, limits_file, with_checksum }
 
 const ctrl_n = "\x0e"
 const ctrl_q = "\x11"
@@ -29,6 +29,11 @@ with Env = FakeEnv { vars: Map(), arguments: ["-c", "beacon.json", "demod", "-f"
 
 fn prints(counter: u16, slot: Size, readings: [Int]) -> ScriptStep {
   :stdout("{frame_line(counter, slot, readings)}\n")
+}
+
+// Prints these frames all at once.
+fn prints_all(frames: Str) -> ScriptStep {
+  :stdout(frame_lines(frames).map(line => "{line}\n").join(""))
 }
 
 // Watches the battery's voltage, and returns the words that are on the screen at this time.
@@ -183,12 +188,12 @@ test "after SIGTERM, the demodulator is stopped and the terminal is put back" {
   expect Exec.signals.first() == :term
 }
 
-test "it says so if the demodulator can't be started" {
+test "a demodulator that can't be started is reported" {
   expect main() == 1 and Terminal.mode is :normal
   expect Log.lines.any(line => line.contains("can't start the demodulator: no such file"))
 }
 
-test "it says so if there's no terminal, and starts nothing" {
+test "a missing terminal is reported, and nothing is started" {
   Terminal.attached = false
   expect main() == 1 and Log.lines.any(line => line.contains("can't use the terminal"))
   expect Exec.calls.is_empty()
@@ -222,11 +227,6 @@ test "a low may equal the high, or have 18 digits" {
   low = each("8.4", "0.12345678901234567")
   Fs.files["beacon.json"] = limits_file.replace("6.8", low).into_bytes()
   expect screen_at(1s, Script { steps: [:sleep(1h)] }).contains("Waiting for a frame")
-}
-
-// Prints these frames all at once. Each is written without its checksum, and spaces separate them.
-fn prints_all(frames: Str) -> ScriptStep {
-  :stdout(frames.words().map(body => "{with_checksum(body)}\n").join(""))
 }
 
 // Runs with the sample limits. The steps come one at each second, from 1 s, and the keys are typed
@@ -423,7 +423,9 @@ test "a value is as old after a stall, whichever key was pressed in it" {
 
 type Keys = List<u8> where it.size <= 12
 
-test "and whichever run of control keys" (keys: Keys) {
+test "a value is as old after a stall, whichever run of control keys was pressed in it" (
+  keys: Keys,
+) {
   screen = screen_after_keys_in_stall(keys.map(key => key % 32).filter(key => not is_quit(key)))
   expect screen.contains("Frame 10, 14s ago") and screen.contains("7.400 V 14s overdue")
 }

@@ -16,16 +16,16 @@ test "a name that doesn't fit loses its middle, and never half of a letter" {
   expect shown([name], columns) == [line]
 }
 
-test "it loses its start or its end if its middle is what tells it from another" {
+test "a name loses its start or its end if its middle is what tells it from another" {
   expect shown(["panel_x_1_temp", "panel_y_1_temp"], 9) == ["…x_1_temp"]
   expect shown(["panel_x_top_temp", "panel_y_top_temp"], 9) == ["panel_x_…"]
 }
 
-test "its start and its end may only tell it from the others together" {
+test "a name's start and its end may only tell it from the others together" {
   expect shown(["a_battery_1", "a_battery_2", "b_battery_1"], 5) == ["a_…_1"]
 }
 
-test "it's whole on more lines if no cut will do, and there are enough" {
+test "a name is whole on more lines if no cut will do, and there are enough" {
   panels: List<Text> = ["solar_panel_x_temperature", "solar_panel_y_temperature"]
   expect shown(panels, 10, max_lines: 3) == ["solar_pane", " l_x_tempe", " rature"]
   expect shown(panels, 10, max_lines: 2) == ["sola…ature"]

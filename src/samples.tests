@@ -75,6 +75,9 @@ pub fn plain_beacon(slot_count: Size, frame_period_ms: PeriodMs) -> Beacon {
 
 pub fn with_checksum(body: Str) -> Text { "{body}*{Int(crc.crc32(0, body)).hex(8)}" }
 
+// Returns the lines for frames that are written without their checksums, with spaces between them.
+pub fn frame_lines(frames: Str) -> List<Text> { frames.words().map(body => with_checksum(body)) }
+
 pub fn frame_line(counter: u16, slot: Size, readings: [Int]) -> Text {
   var body = "{counter},{slot}"
   for raw in readings { body.add(",{raw}") }

@@ -57,7 +57,7 @@ test "a damaged frame is only counted" {
   expect station.counts == Counts { good: 1, bad_checksum: 1 }
 }
 
-test "so is a frame that doesn't fit the channel file" {
+test "a frame that doesn't fit the channel file is only counted" {
   var station = after_first_frame()
   station.hear(with_checksum(each("10,0,1", "10,0,1,2,3", "10,3,1", "10,0,1,x")), at(3s))
   expect station.telemetry == after_first_frame().telemetry
@@ -255,7 +255,7 @@ test "each value, age and greying is the model's, whatever happens to the lines"
     early = due + period / 4
     passed_early = if turn.fate is :heard(_) { number } else { number - 1 }
 
-    // NOTES.md calls a frame late only within two cycles of the latest, by its counter and by time.
+    // A frame only counts as late within two cycles of the latest, by its counter and by time.
     if turn.straggler is some(behind) and model.latest is some(latest) {
       if passed_early - latest < 2 * slot_count {
         late = latest - behind % (2 * slot_count)

@@ -7,7 +7,7 @@ test "the top line counts the frames that weren't used" {
   expect screen.render().text().contains("0 good  2 bad  1 don't fit the channel file")
 }
 
-test "the count has room on the top line, whatever else is there" {
+test "the count of alarms has room on the top line, whatever else is there" {
   var screen = Screen.of(long_names_beacon())
   screen.hear_all("65535,0,1300,1300,1300,1300,1300,1300 0,9")
   screen.elapsed = 59m

@@ -2,8 +2,8 @@
 // parts has tests of its own, which see these helpers. A Session runs the view with no terminal.
 import extra/tui { Frame }
 import ./samples {
-  at, frame_line, limits_beacon, long_name_endings, long_names_beacon, named_beacon, plain_channel,
-  small_beacon, with_checksum,
+  at, frame_line, frame_lines, limits_beacon, long_name_endings, long_names_beacon, named_beacon,
+  plain_channel, small_beacon,
 }
 import ./units { Limit, Resolution, Value }
 
@@ -47,9 +47,8 @@ fn Screen.press(edit self, keys: Str) -> Frame {
 
 fn Screen.hear(edit self, line: Str) { @station.hear(line, at(@elapsed)) }
 
-// Each frame is written without its checksum, and spaces separate them.
 fn Screen.hear_all(edit self, frames: Str) {
-  for body in frames.words() { @hear(with_checksum(body)) }
+  for line in frame_lines(frames) { @hear(line) }
 }
 
 // ---- Reading the screen
