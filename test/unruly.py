@@ -1,86 +1,13 @@
 #!/usr/bin/env python3
 """Runs the built program, $PROGRAM, on the longest cycle, with demodulators that misbehave."""
-import fcntl
-import json
 import os
-import pty
-import re
-import select
 import signal
-import struct
-import subprocess
-import termios
 import time
-import zlib
+
+from viewer import CTRL_C, CTRL_N, END, PATIENCE, VOLTAGE, Viewer
+from viewer import frame_line, run_tests, write_channel_file
 
 SLOTS = 16384
-PATIENCE = 30
-CTRL_C, CTRL_L, CTRL_N, CTRL_Q = b"\x03", b"\x0c", b"\x0e", b"\x11"
-END = b"\x1b[F"
-LEAVE_FULL_SCREEN = b"\x1b[?1049l"
-
-
-def words(output):
-    """Puts one space for each run of spaces and escape sequences, since a gap may be either."""
-    return re.sub(rb"(?: |\x1b\[[0-9;?]*[A-Za-z])+", b" ", output)
-
-
-class Viewer:
-    def __init__(self, shell_line, channel_file="beacon.json"):
-        self.keyboard, terminal = pty.openpty()
-        fcntl.ioctl(terminal, termios.TIOCSWINSZ, struct.pack("4H", 24, 100, 0, 0))
-        self.first_modes = termios.tcgetattr(self.keyboard)
-        command = [os.environ["PROGRAM"], "-c", channel_file, "sh", "-c", shell_line]
-        self.process = subprocess.Popen(command, stdin=terminal, stdout=terminal, stderr=terminal)
-        os.close(terminal)
-        self.wait_for("Channels")
-
-    def read(self):
-        """Returns the output that's waiting, or None once the program has closed the terminal."""
-        if not select.select([self.keyboard], [], [], 0.2)[0]:
-            return b""
-        try:
-            return os.read(self.keyboard, 65536) or None
-        except OSError:
-            return None
-
-    def wait_for(self, text):
-        output, deadline, next_repaint = b"", time.monotonic() + PATIENCE, time.monotonic() + 0.5
-        while text.encode() not in words(output):
-            piece = self.read()
-            assert piece is not None and time.monotonic() < deadline, (text, words(output)[-2000:])
-            output += piece
-
-            # Only the cells that change are sent, so ask for the whole screen now and then.
-            if time.monotonic() > next_repaint:
-                os.write(self.keyboard, CTRL_L)
-                next_repaint = time.monotonic() + 0.5
-
-    def cpu_seconds(self):
-        with open(f"/proc/{self.process.pid}/stat") as file:
-            user, system = file.read().rpartition(")")[2].split()[11:13]
-        return (int(user) + int(system)) / os.sysconf("SC_CLK_TCK")
-
-    def watch(self, name):
-        os.write(self.keyboard, f"{name}\r".encode())
-
-    def quit(self):
-        os.write(self.keyboard, CTRL_Q)
-        self.expect_exit(0)
-
-    def expect_exit(self, code):
-        """Waits for the program to end, and checks that it gave the terminal back."""
-        output, deadline = b"", time.monotonic() + PATIENCE
-        while (piece := self.read()) is not None:
-            assert time.monotonic() < deadline, "it didn't quit"
-            output += piece
-        assert self.process.wait() == code
-        assert LEAVE_FULL_SCREEN in output
-        assert termios.tcgetattr(self.keyboard) == self.first_modes
-
-
-def frame_line(body):
-    return f"{body}*{zlib.crc32(body.encode()):08x}\n"
 
 
 def write_files():
@@ -89,8 +16,7 @@ def write_files():
         [{"name": f"probe_{slot:05}", "scale": 1, "offset": 0, "resolution": 0.001}]
         for slot in range(SLOTS)
     ]
-    with open("beacon.json", "w") as file:
-        json.dump({"frame_period_ms": 1000, "cycle": cycle}, file)
+    write_channel_file("beacon.json", cycle)
 
     with open("frames.txt", "w") as file:
         for number in range(9 * SLOTS):
@@ -120,9 +46,7 @@ def test_keys_work_in_a_flood():
 def write_limits(name, cycle):
     """Takes each slot's channel names. Only a raw 5 is within their limits."""
     limited = {"scale": 1, "offset": 0, "resolution": 1, "low": 5, "high": 5}
-    cycle = [[{"name": channel, **limited} for channel in slot] for slot in cycle]
-    with open(name, "w") as file:
-        json.dump({"frame_period_ms": 1000, "cycle": cycle}, file)
+    write_channel_file(name, [[{"name": channel, **limited} for channel in slot] for slot in cycle])
 
 
 def test_every_limit_of_the_longest_cycle_is_broken():
@@ -135,7 +59,7 @@ def test_every_limit_of_the_longest_cycle_is_broken():
     viewer = Viewer("cat dips.txt", "limits.json")
     viewer.wait_for(f"{2 * SLOTS} alarms, {2 * SLOTS} new {9 * SLOTS} good")
     viewer.wait_for(f"probe_16383 HIGH {6 + 8 * SLOTS - 1} 5")
-    os.write(viewer.keyboard, b"\t\r\r" + END + b"\r")
+    viewer.press(b"\t\r\r" + END + b"\r")
     viewer.wait_for(f"{2 * SLOTS - 3} alarms, {2 * SLOTS - 3} new")
     viewer.wait_for(f"probe_00001 LOW {-6 * SLOTS - 1} 5")
     viewer.quit()
@@ -162,7 +86,7 @@ def test_a_new_pass_among_many_alarms():
 
     viewer = Viewer("cat low.txt", "wide.json")
     viewer.wait_for(f"{count} alarms, {count} new 1 good")
-    os.write(viewer.keyboard, b"\t\r" + END + b"\r" + CTRL_N)
+    viewer.press(b"\t\r" + END + b"\r" + CTRL_N)
     viewer.wait_for(f"{count - 2} alarms, {count - 2} new 0 good")
     viewer.quit()
 
@@ -186,9 +110,7 @@ def test_no_process_is_left_behind():
 
 
 def test_a_killed_demodulator_leaves_its_value_and_its_message():
-    channel = {"name": "battery_voltage", "unit": "V", "scale": 2, "offset": 0, "resolution": 0.001}
-    with open("battery.json", "w") as file:
-        json.dump({"frame_period_ms": 60000, "cycle": [[channel]]}, file)
+    write_channel_file("battery.json", [[VOLTAGE]], frame_period_ms=60000)
     with open("last.txt", "w") as file:
         file.write(frame_line("10,0,3700"))
 
@@ -222,7 +144,7 @@ def test_every_way_out_stops_the_demodulator():
         if way == "Ctrl-Q":
             viewer.quit()
         elif way == "Ctrl-C":
-            os.write(viewer.keyboard, CTRL_C)
+            viewer.press(CTRL_C)
             viewer.expect_exit(130)
         elif way == "a closed terminal":
             os.close(viewer.keyboard)
@@ -244,18 +166,4 @@ def test_what_a_demodulator_leaves_behind_gets_sigterm():
 
 
 write_files()
-for test in [
-    test_a_recording_after_an_endless_line,
-    test_keys_work_in_a_flood,
-    test_every_limit_of_the_longest_cycle_is_broken,
-    test_one_frame_raises_an_alarm_for_each_of_many_channels,
-    test_a_new_pass_among_many_alarms,
-    test_a_long_message_leaves_the_viewer_idle,
-    test_no_process_is_left_behind,
-    test_a_killed_demodulator_leaves_its_value_and_its_message,
-    test_every_way_out_stops_the_demodulator,
-    test_what_a_demodulator_leaves_behind_gets_sigterm,
-]:
-    start = time.monotonic()
-    test()
-    print(f"{test.__name__}: {time.monotonic() - start:.1f} s")
+run_tests(globals())
