@@ -29,7 +29,7 @@ These are the ones that neither SPEC.md nor README.md gives.
 - The exit code is 0 after Ctrl-Q, 130 after Ctrl-C, 2 for a bad command line or channel file, and 1 if there's no terminal or the demodulator can't start.
 
 ### Alarms
-- A worse reading doesn't make a seen alarm new again.
+- A worse reading doesn't make a seen alarm new again. Greying, a restart and the demodulator's exit don't end an alarm.
 - Ctrl-N asks no question. After it, the value that's showing raises no alarm, and nor does a repeat of a frame from before it.
 - Only the raising of an alarm rings the bell, and alarms between two redraws share a ring.
 - Enter goes by the last screen that the terminal took before the key. So in a stall it only marks an alarm that the frozen screen shows, and it does nothing if the worst value has changed since the last redraw. Keys that come together with Enter are drawn first, unless the terminal is stalled.

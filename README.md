@@ -105,9 +105,9 @@ A *stall* is a time when the terminal takes no output, as on a bad SSH link. Fra
 - **Bad lines.** A line that fails its checksum, is too long or doesn't fit the channel file changes no value, age, greying or alarm. Nor does the demodulator's message or exit.
 - **Good frames.** Each is read exactly, and replaces only its own slot's readings. It always does so unless that slot has the same counter and readings, or a counter that's later by less than two cycles. Its values are fresh if its counter is 1 to 32,768 past the latest, or if it ends a silence of two cycles and half a period.
 - **Values.** Each is its own channel's reading under the formula above, with every digit and no overflow, and its age is the time since its frame was read. A resolution or a limit has the digits that were written, and a value is compared with a limit exactly.
-- **Greying.** A value is overdue once two cycles have passed since its frame, by the counter or by the clock, and no sooner unless a frame is taken for a restart. Neither waiting nor another slot's frame brings it back. So it's grey exactly when its slot has been missed twice, whichever frames are lost and however often the counter wraps. That last step assumes even slots, and frames that come in order and less than half a period late. It covers the time from when each frame is due until it comes.
-- **Raising an alarm.** A limit with no alarm gets a new one exactly when a good frame that isn't a repeat has a reading outside it. Every such reading leaves a worst value that's at least as bad, and a worst value is always one that a good frame carried, outside that limit. No other frame is taken for a repeat.
-- **Ending an alarm.** An alarm stays listed and new until it's marked as seen, and its worst value gets no better. Marking it changes no other, and ends it exactly if its value is within the limit. After that, only a new pass or a frame can end it. A frame that isn't a repeat does so exactly if it's for that slot and leaves the value within the limit.
+- **Greying.** A value is overdue once two cycles have passed since its frame, by the counter, or in a silence by the clock, which allows half a period more. It isn't overdue sooner, unless a frame is taken for a restart. Neither waiting nor another slot's frame brings it back. So it's grey exactly when its slot has been missed twice, whichever frames are lost and however often the counter wraps. That last step assumes that the slots turn evenly, and that frames come in order and less than half a period late. It covers the half period after each frame is due, until that frame comes.
+- **Raising an alarm.** A limit with no alarm gets a new one exactly when a good frame that isn't a repeat has a reading outside it. Every such reading leaves a worst value that's at least as bad, and a worst value is always one that a good frame carried, outside that limit. A frame is only taken for a repeat if it has been heard before.
+- **Ending an alarm.** An alarm stays listed and new until it's marked as seen, and its worst value gets no better. Marking it changes no other, and ends it exactly if its value is within the limit. After that, a frame that isn't a repeat ends it exactly if it's for that slot and leaves the value within the limit. Only a good frame, marking an alarm or a new pass ever changes one.
 - **Counts and passes.** The counts start at zero, and each line adds one to the right count. A new pass zeroes them, clears exactly the seen alarms, and changes nothing else that has been heard.
 - **The terminal and the demodulator.** The view can't make a blocking write to the terminal. However it ends, short of a crash, the program goes on to stop the demodulator, and only then writes what the view left.
 
