@@ -1,9 +1,9 @@
 // The rule for when Enter marks an alarm as seen. Marking may end the alarm, so the operator has to
 // have been able to read it first (rule 14 in NOTES.md).
 //
-// The view lays out the screen in *passes*, and not every pass reaches the terminal. So the rule is
-// told two facts about each. The alarm list says which alarms the pass has room for, and
-// slow_terminal.stet says whether it was on the screen when the next key was pressed.
+// A *pass* here is one run of the view, and not a satellite's. Not every pass reaches the terminal,
+// so the rule is told two facts about each. The alarm list says which alarms the pass has room for,
+// and slow_terminal.stet says whether it was on the screen when the next key was pressed.
 import ./alarms { Alarm }
 import ./units { Value }
 
